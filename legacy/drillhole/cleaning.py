@@ -1,0 +1,154 @@
+"""Turns a sample table, as a laboratory or a database exports it, into samples in depth order."""
+
+import csv
+import io
+import re
+from decimal import Decimal
+from itertools import groupby, pairwise
+from typing import NamedTuple
+
+HOLE_HEADINGS = ("hole", "hole_id", "holeid", "bhid")
+FROM_HEADINGS = ("from", "depth_from", "from_m")
+TO_HEADINGS = ("to", "depth_to", "to_m")
+NO_ASSAY_CODES = {"", "-", "na", "n/a", "nan", "null", "ns", "nr", "is", "lc", "lnr"}
+
+# Decimal itself would also accept "Infinity", "1_0" and exponents of any size.
+NUMBER = re.compile(r"[+-]?([0-9]+(\.[0-9]*)?|\.[0-9]+)([eE][+-]?[0-9]{1,3})?")
+
+
+class Sample(NamedTuple):
+    line: int
+    top: Decimal
+    bottom: Decimal
+    grade: Decimal | None  # Only none while the table is being cleaned.
+
+
+class Note(NamedTuple):
+    """Says how a row was changed, or why it was left out."""
+
+    line: int
+    message: str
+
+
+class TableError(Exception):
+    """The table has a mistake that cleaning could only guess at."""
+
+    def __init__(self, line, message):
+        super().__init__(f"line {line}: {message}")
+        self.line = line
+        self.message = message
+
+
+def clean(text, grade_heading="grade"):
+    """Returns each hole's samples by the hole's name, and notes on the rows in the table's order.
+
+    If the table has no hole column, its one hole is named "".
+    """
+    rows = _rows(text)
+    header_line, header = next(rows, (1, None))
+    if header is None:
+        raise TableError(header_line, "the table is empty")
+
+    headings = [cell.lower() for cell in header]
+    hole_column = _column(header_line, headings, HOLE_HEADINGS, is_required=False)
+    columns = [
+        _column(header_line, headings, names)
+        for names in (FROM_HEADINGS, TO_HEADINGS, (grade_heading.strip().lower(),))
+    ]
+
+    holes, notes = {}, []
+    for line, cells in rows:
+        if len(cells) != len(header):
+            raise TableError(line, f"expected {len(header)} cells, but found {len(cells)}")
+
+        top, bottom, grade = (cells[column] for column in columns)
+        if not top and not bottom:
+            notes.append(Note(line, "no depths, so it's left out as a control sample"))
+            continue
+
+        name = "" if hole_column is None else cells[hole_column]
+        if hole_column is not None and not name:
+            raise TableError(line, "the hole has no name")
+
+        sample = Sample(line, _depth(line, top), _depth(line, bottom), _grade(line, grade, notes))
+        if sample.top >= sample.bottom:
+            raise TableError(line, f"from ({top}) has to be less than to ({bottom})")
+        holes.setdefault(name, []).append(sample)
+
+    cleaned = {name: _in_depth_order(samples, notes) for name, samples in holes.items()}
+    return cleaned, sorted(notes, key=lambda note: note.line)
+
+
+def _rows(text):
+    """Yields each row that isn't blank, with the line that it starts on."""
+    source = io.StringIO(text.removeprefix("\ufeff"), newline="")
+    reader = csv.reader(source, skipinitialspace=True, strict=True)
+    line = 1
+    try:
+        for row in reader:
+            cells = [cell.strip() for cell in row]
+            if any(cells):
+                yield line, cells
+            line = reader.line_num + 1
+    except csv.Error as error:
+        raise TableError(line, f"this isn't valid CSV: {error}") from error
+
+
+def _column(line, headings, names, is_required=True):
+    found = [column for column, heading in enumerate(headings) if heading in names]
+    if len(found) > 1:
+        raise TableError(line, f"more than one column is named {' or '.join(names)}")
+    if not found and is_required:
+        raise TableError(line, f"no column is named {' or '.join(names)}")
+    return found[0] if found else None
+
+
+def _number(cell):
+    return Decimal(cell) if NUMBER.fullmatch(cell) else None
+
+
+def _depth(line, cell):
+    depth = _number(cell)
+    if depth is None or depth < 0:
+        raise TableError(line, f"{cell!r} isn't a depth")
+    return depth
+
+
+def _grade(line, cell, notes):
+    """Returns the grade that the cell vouches for, or None if the sample wasn't assayed."""
+    reading = _number(cell)
+    if reading is not None and reading >= 0:
+        return reading
+
+    # Databases write negative numbers, such as -99, as codes.
+    if reading is not None or cell.lower() in NO_ASSAY_CODES:
+        notes.append(Note(line, f"grade {cell!r} isn't an assay, so the row is left out"))
+        return None
+
+    sign, limit = cell[0], _number(cell[1:].strip())
+    if sign not in "<>" or limit is None or limit < 0:
+        raise TableError(line, f"{cell!r} isn't a grade")
+
+    grade = Decimal(0) if sign == "<" else limit
+    notes.append(Note(line, f"grade {cell!r} is beyond the assay's range, and counts as {grade:f}"))
+    return grade
+
+
+def _depths(sample):
+    return sample.top, sample.bottom
+
+
+def _in_depth_order(samples, notes):
+    """Returns the first assay of each piece of core, from the top of the hole down."""
+    ordered = sorted(samples, key=_depths)
+    for above, below in pairwise(ordered):
+        if below.top < above.bottom and _depths(below) != _depths(above):
+            raise TableError(below.line, f"this sample overlaps the one on line {above.line}")
+
+    kept = []
+    for _, repeats in groupby(ordered, key=_depths):
+        assays = [sample for sample in repeats if sample.grade is not None]
+        kept += assays[:1]
+        for repeat in assays[1:]:
+            notes.append(Note(repeat.line, f"repeats line {assays[0].line}, so it's left out"))
+    return kept

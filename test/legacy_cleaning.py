@@ -1,0 +1,82 @@
+#!/usr/bin/env python3
+"""Tests the old module's cleaning by itself."""
+
+import sys
+import unittest
+from decimal import Decimal
+from pathlib import Path
+
+sys.dont_write_bytecode = True
+sys.path.insert(0, str(Path(__file__).resolve().parent.parent / "legacy"))
+
+from drillhole.cleaning import Sample, TableError, clean
+
+HEADER = "from,to,grade\n"
+
+
+def sample(line, top, bottom, grade):
+    return Sample(line, Decimal(top), Decimal(bottom), Decimal(grade))
+
+
+class Cleaning(unittest.TestCase):
+    def assert_cleans(self, rows, samples, noted_lines):
+        holes, notes = clean(HEADER + rows)
+        self.assertEqual(holes, {"": samples})
+        self.assertEqual([note.line for note in notes], noted_lines)
+
+    def assert_refused(self, text, message):
+        with self.assertRaises(TableError) as caught:
+            clean(text)
+        self.assertEqual(str(caught.exception), message)
+
+    def test_holes_keep_their_order_and_samples_are_sorted(self):
+        text = "\ufeffHole_ID, From ,TO,Au,Cu\r\nB,10,11,2,9\r\n\r\nA,0,1, 5e-2 ,9\r\nB,9,10,1,9\r\n"
+        holes, notes = clean(text, "AU")
+        self.assertEqual(list(holes), ["B", "A"])
+        self.assertEqual(holes["B"], [sample(5, 9, 10, 1), sample(2, 10, 11, 2)])
+        self.assertEqual(holes["A"], [sample(4, 0, 1, "0.05")])
+        self.assertEqual(notes, [])
+
+    def test_a_reading_out_of_range_counts_as_the_least_it_could_be(self):
+        self.assert_cleans("0,1,<5\n1,2,> 10\n", [sample(2, 0, 1, 0), sample(3, 1, 2, 10)], [2, 3])
+
+    def test_a_row_with_no_assay_leaves_a_gap(self):
+        for code in ["", "NS", "n/a", "NaN", "-", "-99", "-0.01"]:
+            self.assert_cleans(f"0,1,{code}\n1,2,3\n", [sample(3, 1, 2, 3)], [2])
+
+    def test_a_control_sample_is_left_out(self):
+        self.assert_cleans(",,4.5\n1,2,3\n", [sample(3, 1, 2, 3)], [2])
+
+    def test_the_first_assay_of_a_repeated_sample_stands(self):
+        self.assert_cleans("0,1,IS\n0,1,2\n0.0,1.00,9\n", [sample(3, 0, 1, 2)], [2, 4])
+
+    def test_a_row_is_numbered_by_the_line_it_starts_on(self):
+        holes, _ = clean('from,to,grade,remark\n0,1,2,"two\nlines"\n1,2,3,\n')
+        self.assertEqual([sample.line for sample in holes[""]], [2, 4])
+
+    def test_overlaps_are_refused_even_with_lost_core(self):
+        for rows in ["0,2,1\n1,3,1\n", "0,2,1\n0.5,1,LC\n"]:
+            self.assert_refused(HEADER + rows, "line 3: this sample overlaps the one on line 2")
+
+    def test_bad_rows_are_refused(self):
+        for row, message in [
+            ("1,1,2", "from (1) has to be less than to (1)"),
+            ("-1,1,2", "'-1' isn't a depth"),
+            ("0,,2", "'' isn't a depth"),
+            ("0,Infinity,2", "'Infinity' isn't a depth"),
+            ("0,1,1.2.3", "'1.2.3' isn't a grade"),
+            ("0,1,<", "'<' isn't a grade"),
+            ("0,1,>-1", "'>-1' isn't a grade"),
+            ("0,1,2,5", "expected 3 cells, but found 4"),
+            ('0,1,"2', "this isn't valid CSV: unexpected end of data"),
+        ]:
+            self.assert_refused(HEADER + row, f"line 2: {message}")
+        self.assert_refused("hole,from,to,grade\n,0,1,2", "line 2: the hole has no name")
+
+    def test_bad_headers_are_refused(self):
+        self.assert_refused("\n", "line 1: the table is empty")
+        self.assert_refused("from,to,au\n", "line 1: no column is named grade")
+        self.assert_refused("from,to,grade,Grade\n", "line 1: more than one column is named grade")
+
+
+unittest.main()
