@@ -1,0 +1,20 @@
+"""The Python side of old_module.stet. It only converts values, and decides nothing."""
+
+from drillhole import cleaning
+from stet import BadTable, CleanedHole, CleanedTable, Note, Row
+
+
+def clean(table, grade_heading):
+    try:
+        holes, notes = cleaning.clean(table, grade_heading)
+    except cleaning.TableError as error:
+        raise BadTable(error.line, error.message) from error
+
+    return CleanedTable(
+        [CleanedHole(name, [_row(sample) for sample in samples]) for name, samples in holes.items()],
+        [Note(note.line, note.message) for note in notes],
+    )
+
+
+def _row(sample):
+    return Row(sample.line, f"{sample.top:f}", f"{sample.bottom:f}", f"{sample.grade:f}")
