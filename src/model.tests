@@ -1,0 +1,76 @@
+// Small holes for tests, and a slow, plain version of the rules that shares no logic with the code.
+import ./rules { Limits, Stretch }
+import ./samples { Measure, Number, Sample, Samples }
+
+// The ranges are narrow, so that ties and values exactly at a limit are common.
+pub type Small = Int where 0 <= it <= 6
+pub type Thickness = Int where 1 <= it <= 3
+pub data Piece { length: Thickness, grade: Small, skipped: Small }
+pub data SmallLimits { cutoff: Small, min_length: Small, max_waste: Small?, max_waste_run: Small? }
+
+fn tenths(count: Int) -> Measure { Number.units(count * 100_000_000) }
+
+// About one piece in seven has missing core above it.
+pub fn hole_of(pieces: [Piece]) -> Samples {
+  var samples = List<Sample>(), depth = 0
+  for piece in pieces {
+    if piece.skipped == 5 { depth += 1 }
+    (from, to) = (tenths(depth), tenths(depth + piece.length))
+    samples.push(Sample { from, to, grade: tenths(piece.grade) })
+    depth += piece.length
+  }
+
+  samples
+}
+
+pub fn SmallLimits.limits(self) -> Limits {
+  Limits {
+    cutoff: tenths(@cutoff),
+    min_length: tenths(@min_length),
+    max_waste: @max_waste.map(tenths),
+    max_waste_run: @max_waste_run.map(tenths),
+  }
+}
+
+// Samples of length 1 from depth 0, with these grades. An x is missing core.
+pub fn hole_with(grades: Str) -> Samples {
+  var samples = List<Sample>()
+  for at, word in grades.words().list() {
+    if word == "x" { continue }
+    grade = Number.read(word) else panic("a grade is a number or x")
+    samples.push(Sample { from: Number(at), to: Number(at + 1), grade })
+  }
+
+  samples
+}
+
+pub fn stretches_at(slices: [(Size, Size)]) -> List<Stretch> {
+  slices.map(((start, end)) => Stretch { start, end })
+}
+
+pub fn length(core: [Sample]) -> Int { core.sum(sample => (sample.to - sample.from).units) }
+
+pub fn metal(core: [Sample]) -> i128 {
+  core.sum(sample => i128((sample.to - sample.from).units) * sample.grade.units)
+}
+
+pub fn score(core: [Sample], limits: Limits) -> i128 {
+  metal(core) - i128(length(core)) * limits.cutoff.units
+}
+
+pub fn waste(core: [Sample], limits: Limits) -> Int {
+  length(core.filter(sample => sample.grade < limits.cutoff))
+}
+
+pub fn is_reportable(core: [Sample], limits: Limits) -> Bool {
+  if length(core) != (core[core.size - 1].to - core[0].from).units { return false }
+  if limits.max_waste is some(most) and waste(core, limits) > most.units { return false }
+
+  var run = 0
+  for sample in core {
+    run = if sample.grade < limits.cutoff { run + (sample.to - sample.from).units } else { 0 }
+    if limits.max_waste_run is some(most) and run > most.units { return false }
+  }
+
+  length(core) >= limits.min_length.units and score(core, limits) >= 0
+}
