@@ -1,7 +1,7 @@
 """The Python side of old_module.stet. It only converts values, and decides nothing."""
 
-from drillhole import cleaning
-from stet import BadTable, CleanedHole, CleanedTable, Note, Row
+from drillhole import cleaning, growing
+from stet import BadTable, CleanedHole, CleanedTable, Note, Row, Stretch
 
 
 def clean(table, grade_heading):
@@ -18,3 +18,9 @@ def clean(table, grade_heading):
 
 def _row(sample):
     return Row(sample.line, f"{sample.top:f}", f"{sample.bottom:f}", f"{sample.grade:f}")
+
+
+def grow(samples, limits):
+    old_samples = [cleaning.Sample(None, top, bottom, grade) for top, bottom, grade in samples]
+    old_limits = growing.Limits(**limits._asdict())
+    return [Stretch(start, end) for start, end in growing.grow(old_samples, old_limits)]
