@@ -1,0 +1,30 @@
+import ./comparison { Comparison }
+import ./model { Piece, SmallLimits, hole_of, stretches_at }
+
+fn spans(best: [(Size, Size)], greedy: [(Size, Size)]) -> List<(Size, Size)> {
+  between(stretches_at(best), stretches_at(greedy)).map(found => (found.span.start, found.span.end))
+}
+
+test "a stretch that both methods chose is no difference" {
+  expect spans([(0, 2), (2, 3)], [(0, 2), (2, 3)]).is_empty()
+}
+
+test "a chain of overlaps is one difference" {
+  expect spans([(0, 2), (3, 5), (6, 7)], [(1, 4), (4, 9)]) == [(0, 9)]
+}
+
+test "stretches that only touch are separate differences" {
+  expect spans([(0, 2), (4, 5)], [(2, 4), (4, 5)]) == [(0, 2), (2, 4)]
+}
+
+test "every disagreement is listed once, and none is a loss" (
+  pieces: List<Piece>,
+  small: SmallLimits,
+) {
+  comparison = Comparison(hole_of(pieces), small.limits())
+  (best, greedy, profile) = (comparison.best, comparison.greedy, comparison.profile)
+  found = between(best, greedy)
+  expect found.flat_map(part => part.best) == best.filter(stretch => not greedy.has(stretch))
+  expect found.flat_map(part => part.greedy) == greedy.filter(stretch => not best.has(stretch))
+  expect found.all(part => profile.total_score(part.best) >= profile.total_score(part.greedy))
+}
