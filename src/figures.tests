@@ -1,0 +1,36 @@
+const one = 1_000_000_000
+
+// The grade that's shown for core of length 3 with this much metal.
+fn grade_of(metal: Number, cutoff: Measure) -> Text {
+  score = i128(metal.units - 3 * cutoff.units) * one
+  Figure.of_grade(score, 3 * one, cutoff).text()
+}
+
+test "depths and scores are written in full" {
+  expect Figure.of_measure(0).text() == "0.00"
+  expect Figure.of_measure(120 * one).text() == "120.00"
+  expect Figure.of_measure(1_524_000_000).text() == "1.524"
+  expect Figure.of_score(1).text() == "0.000000000000000001"
+}
+
+test "a column has the places that its finest figure needs" {
+  expect column([Figure.of_measure(one), Figure.of_measure(1_524_000_000)]) == ["1.000", "1.524"]
+}
+
+test "a grade is rounded down, but never to below the cutoff" {
+  expect grade_of(2, cutoff: 0.5) == "0.666"
+  expect grade_of(1, cutoff: 0.3333) == "0.33333"
+  expect grade_of(1, cutoff: 0.333333333) == "0.333333333"
+  expect grade_of(3, cutoff: 1) == "1.000"
+}
+
+test "a measure reads back as it was" (measure: Measure) {
+  expect Number.read(Figure.of_measure(measure.units).text()) == measure
+}
+
+test "a written grade is from the cutoff to the true grade" (a: Measure, b: Measure, extra: u8) {
+  (cutoff, grade, length) = (min(a, b), max(a, b), 256)
+  score = i128(grade.units - cutoff.units) * length + extra
+  shown = Number.read(Figure.of_grade(score, length, cutoff).text()) else panic("it's a number")
+  expect cutoff <= shown <= grade and grade - shown < 0.001
+}
