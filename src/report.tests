@@ -1,0 +1,75 @@
+import ./model { Piece, SmallLimits, hole_of, hole_with }
+import ./rules { Limits }
+import ./samples { Number }
+
+fn report(name: Str, grades: Str, limits: Limits) -> Text {
+  of_hole(name, Comparison(hole_with(grades), limits))
+}
+
+test "a hole with no ore has no tables" {
+  expect report("A", "0 0", Limits { cutoff: 1 })
+    == "Hole A\nNew method: 0 stretches, score 0.00\nOld method: 0 stretches, score 0.00\n"
+}
+
+test "a hole's name can't control the terminal" {
+  expect report("A\u{1b}[2J\n", "0", Limits { cutoff: 1 })
+    .starts_with("Hole A\u{fffd}[2J\u{fffd}\n")
+}
+
+test "agreement is stated" {
+  expect report("", "0 2 3 0", Limits { cutoff: 1 }) == """
+    New method: 1 stretch, score 3.00
+    Old method: 1 stretch, score 3.00
+
+    From    To  Length  Grade  Waste  Score
+    1.00  3.00    2.00  2.500   0.00   3.00
+
+    The methods agree.
+
+    """
+}
+
+test "each difference shows both methods' stretches" {
+  expect report("", "9 9 0 0 3 3 x 4 4 x 2 2 0.125 2 2", Limits { cutoff: 1, min_length: 2 }) == """
+    New method: 5 stretches, score 30.00
+    Old method: 3 stretches, score 27.125
+
+     From     To  Length  Grade  Waste  Score
+     0.00   2.00    2.00  9.000   0.00  16.00
+     4.00   6.00    2.00  3.000   0.00   4.00
+     7.00   9.00    2.00  4.000   0.00   6.00
+    10.00  12.00    2.00  2.000   0.00   2.00
+    13.00  15.00    2.00  2.000   0.00   2.00
+
+    Where they differ   Gain  Method   From     To  Length  Grade  Waste   Score
+    0.00 to 6.00       2.000  new      0.00   2.00    2.00  9.000   0.00  16.000
+                              new      4.00   6.00    2.00  3.000   0.00   4.000
+                              old      0.00   6.00    6.00  4.000   2.00  18.000
+    10.00 to 15.00     0.875  new     10.00  12.00    2.00  2.000   0.00   2.000
+                              new     13.00  15.00    2.00  2.000   0.00   2.000
+                              old     10.00  15.00    5.00  1.625   1.00   3.125
+
+    """
+}
+
+fn number(word: Str) -> Number { Number.read(word) else panic("a cell is a number") }
+
+test "each printed row can be recomputed from its depths" (
+  pieces: List<Piece>,
+  small: SmallLimits,
+) {
+  (samples, limits) = (hole_of(pieces), small.limits())
+  for line in of_hole("", Comparison(samples, limits)).lines() {
+    if line.contains("method") or not line.contains(".") { continue }  // It isn't a row.
+    cells = line.words().list().last_items(6).map(number)
+    [from, to, length, grade, waste, score] = cells else panic("a row ends with six figures")
+    core = samples.filter(sample => from <= sample.from and sample.to <= to)
+    expect model.is_reportable(core, limits)
+    expect length == to - from and length.units == model.length(core)
+    expect waste.units == model.waste(core, limits)
+    expect i128(score.units) * 1_000_000_000 == model.score(core, limits)
+    expect grade >= limits.cutoff
+    expect i128(grade.units) * length.units <= model.metal(core)
+    expect i128((grade + 0.001).units) * length.units > model.metal(core)
+  }
+}
