@@ -1,0 +1,91 @@
+// These tests run the real main, and the real Python, on a simulated machine.
+import server/scenarios { CommandResult, run_command }
+import ./model { stretches_at }
+import ./old_module { OldModule }
+
+const example: [u8] = embed "../example/assays.csv"
+
+fn run_on(table: [u8], options: Str) -> CommandResult {
+  var outcome = CommandResult {}
+  scenarios.run(main, autostart: false, () => {
+    scenarios.write_file("in.csv", table)
+    outcome = run_command("in.csv {options}")
+  })
+
+  outcome
+}
+
+test "the example in README.md" with scenarios {
+  stdout = """
+    Hole DH-01
+    New method: 3 stretches, score 20.595
+    Old method: 2 stretches, score 20.015
+
+     From     To  Length  Grade  Waste   Score
+    41.00  44.00    3.00  5.025   0.00  13.575
+    46.00  48.20    2.20  1.781   0.00   2.820
+    49.00  51.00    2.00  2.600   1.00   4.200
+
+    Where they differ  Gain  Method   From     To  Length  Grade  Waste   Score
+    41.00 to 48.20     0.58  new     41.00  44.00    3.00  5.025   0.00  13.575
+                             new     46.00  48.20    2.20  1.781   0.00   2.820
+                             old     41.00  48.20    7.20  2.696   2.00  15.815
+
+    Hole DH-02
+    New method: 1 stretch, score 2.125
+    Old method: 1 stretch, score 2.125
+
+     From     To  Length  Grade  Waste  Score
+    11.00  13.50    2.50  1.350   0.00  2.125
+
+    The methods agree.
+
+    """
+  stderr = """
+    best-intervals: line 2: grade '<0.01' is beyond the assay's range, and counts as 0
+    best-intervals: line 9: grade 'NR' isn't an assay, so the row is left out
+
+    """
+  expect run_on(example, "--grade au --cutoff 0.5 --min-length 2 --max-waste 3")
+    == CommandResult { stdout, stderr }
+}
+
+test "each waste option sets its own limit" with scenarios {
+  (option, count) = each(
+    ("--max-waste 2", "1 stretch"),
+    ("--max-waste 1", "0 stretches"),
+    ("--max-waste-run 1", "1 stretch"),
+    ("--max-waste-run 0.9", "0 stretches"),
+  )
+  table = "from,to,grade\n0,1,9\n1,2,0\n2,3,9\n3,4,0\n4,5,9\n"
+  expect run_on(table, "--cutoff 1 --min-length 5 {option}").stdout
+    .starts_with("New method: {count},")
+}
+
+test "a table with only a header has nothing to report" with scenarios {
+  expect run_on("from,to,grade\n", "--cutoff 1")
+    == CommandResult { stdout: "The table has no samples.\n" }
+}
+
+test "a mistake in any hole exits with 1, and reports no stretches" with scenarios {
+  stderr = "best-intervals: line 3: 'high' isn't a grade\n"
+  expect run_on("hole,from,to,grade\nA,0,1,5\nB,0,1,high\n", "--cutoff 1")
+    == CommandResult { exit_code: 1, stderr }
+}
+
+test "a wrong option exits with 2" with scenarios {
+  options = each("", "--cutoff -1", "--cutoff 0.0000000001", "--cutoff 1 --max-waste -1")
+  outcome = run_on(example, "--grade au {options}")
+  expect outcome.exit_code == 2 and outcome.stdout.is_empty()
+}
+
+test "a file that isn't UTF-8 exits with 2" with scenarios {
+  outcome = run_on([0xff], "--cutoff 1")
+  expect outcome.exit_code == 2 and outcome.stderr.contains("UTF-8")
+}
+
+test "an old selection that breaks the limits exits with 3" with scenarios {
+  OldModule.grow.answer_next(stretches_at([(0, 1)]))
+  stderr = "best-intervals: the old module's selection breaks the limits\n"
+  expect run_on("from,to,grade\n0,1,0\n", "--cutoff 1") == CommandResult { exit_code: 3, stderr }
+}
