@@ -1,0 +1,90 @@
+#!/usr/bin/env python3
+"""Runs the built program on large tables, and recomputes what it prints with exact fractions."""
+
+import os
+import random
+import subprocess
+from fractions import Fraction
+from itertools import takewhile
+
+SAMPLE_COUNT = 100_000  # A kilometer of core, scanned every centimeter.
+
+
+def run(rows, *options):
+    """Returns both methods' scores and the rows of the new method's table."""
+    with open("table.csv", "w") as table:
+        table.write("from,to,grade\n")
+        table.writelines(",".join(row) + "\n" for row in rows)
+
+    command = [os.environ["PROGRAM"], "table.csv", *options]
+    done = subprocess.run(command, capture_output=True, text=True, check=True, timeout=120)
+    lines = done.stdout.splitlines()
+    new_score, old_score = (Fraction(line.split()[-1]) for line in lines[:2])
+    stretches = [[Fraction(cell) for cell in line.split()] for line in takewhile(bool, lines[4:])]
+    return new_score, old_score, stretches
+
+
+def depth(centimeters):
+    return f"{centimeters // 100}.{centimeters % 100:02}"
+
+
+def even_rows(grade_at):
+    return [(depth(at), depth(at + 1), grade_at(at)) for at in range(SAMPLE_COUNT)]
+
+
+def veined_rows():
+    """Shuffled rows of uneven length, with rich zones and some missing core."""
+    generator = random.Random(1)
+    rows, top, is_rich = [], 0, False
+    for _ in range(SAMPLE_COUNT):
+        is_rich ^= generator.random() < 0.05
+        top += 7 if generator.random() < 0.01 else 0
+        bottom = top + generator.randint(30, 200)
+        grade = generator.lognormvariate(0.3 if is_rich else -2, 1)
+        rows.append((depth(top), depth(bottom), f"{grade:.3f}"))
+        top = bottom
+    generator.shuffle(rows)
+    return rows
+
+
+def check_veined_hole():
+    rows, cutoff = veined_rows(), Fraction("0.8")
+    limits = "--cutoff 0.8 --min-length 5 --max-waste 3 --max-waste-run 2"
+    new_score, old_score, stretches = run(rows, *limits.split())
+    samples = {Fraction(top): (Fraction(bottom), Fraction(grade)) for top, bottom, grade in rows}
+
+    reached = 0
+    for top, bottom, length, grade, waste, score in stretches:
+        assert top >= reached, "stretches overlap"
+        reached, metal, true_waste, waste_run = top, 0, 0, 0
+        while reached < bottom:
+            sample_bottom, sample_grade = samples[reached]  # This fails at missing core.
+            sample_length = sample_bottom - reached
+            metal += sample_length * sample_grade
+            true_waste += sample_length if sample_grade < cutoff else 0
+            waste_run = waste_run + sample_length if sample_grade < cutoff else 0
+            assert waste_run <= 2
+            reached = sample_bottom
+
+        assert reached == bottom, "a sample is split"
+        assert length == bottom - top >= 5 and waste == true_waste <= 3
+        assert cutoff <= grade <= metal / length < grade + Fraction(1, 1000)
+        assert score == metal - cutoff * length
+
+    assert len(stretches) > 1000
+    assert new_score == sum(stretch[-1] for stretch in stretches) > old_score
+
+
+def check_slow_shapes():
+    """A method that tried every start for every end would take hours on these."""
+    all_ore = even_rows(lambda _: "2")
+    assert run(all_ore, "--cutoff", "1") == (1000, 1000, [[0, 1000, 1000, 2, 0, 1000]])
+    assert run(all_ore, "--cutoff", "1", "--min-length", "2000") == (0, 0, [])
+
+    striped = even_rows(lambda at: "0" if at % 2 else "3")
+    new_score, _, stretches = run(striped, "--cutoff", "1")
+    assert new_score == 1000 and len(stretches) == SAMPLE_COUNT // 2
+
+
+check_veined_hole()
+check_slow_shapes()
