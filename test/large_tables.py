@@ -84,6 +84,7 @@ def check_slow_shapes():
     striped = even_rows(lambda at: "0" if at % 2 else "3")
     new_score, _, stretches = run(striped, "--cutoff", "1")
     assert new_score == 1000 and len(stretches) == SAMPLE_COUNT // 2
+    assert run(striped, "--cutoff", "1", "--min-length", "2000", "--max-waste", "50") == (0, 0, [])
 
 
 check_veined_hole()

@@ -19,21 +19,21 @@ def grow(samples, limits):
     The samples are one hole's, in depth order, and each has a top, a bottom and a grade.
     """
     is_taken = [False] * len(samples)
-    is_tried = [False] * len(samples)
     ore = [at for at, sample in enumerate(samples) if sample.grade >= limits.cutoff]
     stretches = []
 
     # By default, Decimal rounds to 28 digits, which could lift a stretch over the cutoff.
     with localcontext(prec=MAX_PREC):
         for seed in sorted(ore, key=lambda at: -samples[at].grade):
-            if is_tried[seed]:
+            if is_taken[seed]:
                 continue
 
             start, end = _grow_from(seed, samples, limits, is_taken)
             start, end = _trim(start, end, samples, limits)
-            is_tried[start:end] = [True] * (end - start)
+
+            # Even one that's too short keeps its core, or each nearby seed would grow over it again.
+            is_taken[start:end] = [True] * (end - start)
             if _length(start, end, samples) >= limits.min_length:
-                is_taken[start:end] = [True] * (end - start)
                 stretches.append((start, end))
 
     return sorted(stretches)
