@@ -1,5 +1,5 @@
 // What a stretch is, and the limits that it has to keep.
-import ./samples { Measure }
+import ./samples { Measure, Sample }
 
 // Waste is core whose grade is below the cutoff. A waste limit of none allows any amount.
 pub data Limits {
@@ -15,3 +15,66 @@ pub data Stretch { start: Size, end: Size } where start < end
 // A length times a grade, in the product of their units, so it has 18 decimal places. A score is
 // the metal above the cutoff.
 pub type Metal = i128
+
+// The rest of this file states the rules for claims. It's never run, and its arithmetic is exact.
+
+pub spec fn sample_length(sample: Sample) -> Int { sample.to.units - sample.from.units }
+
+pub spec fn score_of(core: [Sample], cutoff: Measure) -> Int {
+  core.sum(sample => sample_length(sample) * (sample.grade.units - cutoff.units))
+}
+
+pub spec fn waste_of(core: [Sample], cutoff: Measure) -> Int {
+  core.sum(sample => if sample.grade < cutoff { sample_length(sample) } else { 0 })
+}
+
+pub spec fn is_at_most(length: Int, limit: Measure?) -> Bool {
+  if limit is some(most) { length <= most.units } else { true }
+}
+
+pub spec fn is_unbroken(samples: [Sample], start: Int, end: Int) -> Bool {
+  require 0 <= start <= end <= samples.size
+
+  every at in start + 1..end { samples[at - 1].to == samples[at].from }
+}
+
+// Whether these samples are all waste, and add up to more than the limit on one run.
+pub spec fn is_long_run(samples: [Sample], limits: Limits, start: Int, end: Int) -> Bool {
+  require 0 <= start <= end <= samples.size
+
+  (every at in start..end { samples[at].grade < limits.cutoff })
+    and not is_at_most(waste_of(samples[start..end], limits.cutoff), limits.max_waste_run)
+}
+
+// Whether these samples have no missing core between them, and keep both waste limits.
+pub spec fn can_join(samples: [Sample], limits: Limits, start: Int, end: Int) -> Bool {
+  require 0 <= start <= end <= samples.size
+
+  is_unbroken(samples, start, end)
+    and is_at_most(waste_of(samples[start..end], limits.cutoff), limits.max_waste)
+    and every run_end in start..=end {
+      every run_start in start..run_end { not is_long_run(samples, limits, run_start, run_end) }
+    }
+}
+
+pub spec fn is_allowed(samples: [Sample], limits: Limits, stretch: Stretch) -> Bool {
+  stretch.end <= samples.size
+    and can_join(samples, limits, stretch.start, stretch.end)
+    and samples[stretch.end - 1].to.units - samples[stretch.start].from.units
+      >= limits.min_length.units
+    and score_of(samples[stretch.start..stretch.end], limits.cutoff) >= 0
+}
+
+pub spec fn is_selection(samples: [Sample], limits: Limits, stretches: [Stretch]) -> Bool {
+  (every stretch in stretches { is_allowed(samples, limits, stretch) })
+    and every at in 1..stretches.size { stretches[at - 1].end <= stretches[at].start }
+}
+
+pub spec fn stretch_score(samples: [Sample], cutoff: Measure, stretch: Stretch) -> Int {
+  if stretch.end > samples.size { return 0 }
+  score_of(samples[stretch.start..stretch.end], cutoff)
+}
+
+pub spec fn selection_score(samples: [Sample], cutoff: Measure, stretches: [Stretch]) -> Int {
+  stretches.sum(stretch => stretch_score(samples, cutoff, stretch))
+}
