@@ -24,6 +24,9 @@ pub fn Figure.of_grade(score: Metal, length: Int, cutoff: Measure) -> Figure {
 // Rounds the grade down to a whole number of steps above the cutoff.
 fn rounded_grade(score: Metal, length: Int, cutoff: Measure, step: Int) -> i128 {
   require score >= 0 and length > 0 and step > 0
+  spec metal = score + cutoff.units * length
+  claim result >= cutoff.units
+  claim result * length <= metal < (result + step) * length
 
   score / (i128(length) * step) * step + cutoff.units
 }

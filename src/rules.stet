@@ -1,5 +1,7 @@
 // What a stretch is, and the limits that it has to keep.
-import ./samples { Measure, Sample }
+part proofs/rules
+
+import ./samples { Measure, Sample, Samples }
 
 // Waste is core whose grade is below the cutoff. A waste limit of none allows any amount.
 pub data Limits {
@@ -77,4 +79,45 @@ pub spec fn stretch_score(samples: [Sample], cutoff: Measure, stretch: Stretch) 
 
 pub spec fn selection_score(samples: [Sample], cutoff: Measure, stretches: [Stretch]) -> Int {
   stretches.sum(stretch => stretch_score(samples, cutoff, stretch))
+}
+
+// What a geologist would check from the reported depths, without knowing the rules above.
+
+pub proof fn no_depth_is_reported_twice(
+  samples: Samples,
+  limits: Limits,
+  stretches: [Stretch],
+  upper: Size,
+  lower: Size,
+) {
+  require is_selection(samples, limits, stretches) and upper < lower < stretches.size
+  claim samples[stretches[upper].end - 1].to <= samples[stretches[lower].start].from
+  decreases lower
+
+  if upper < lower - 1 {
+    no_depth_is_reported_twice(samples, limits, stretches, upper, lower - 1)
+  }
+
+  prove is_allowed(samples, limits, stretches[lower - 1])
+    and is_allowed(samples, limits, stretches[lower])
+  spec above = stretches[lower - 1]
+  depths_increase(samples, above.start, above.end - 1)
+  depths_increase(samples, above.end, stretches[lower].start)
+}
+
+pub proof fn all_core_is_assayed_and_meets_cutoff(
+  samples: Samples,
+  limits: Limits,
+  stretch: Stretch,
+) {
+  require is_allowed(samples, limits, stretch)
+
+  spec core = samples[stretch.start..stretch.end]
+  spec length = samples[stretch.end - 1].to.units - samples[stretch.start].from.units
+  claim core.sum(sample => sample_length(sample)) == length
+  claim core.sum(sample => sample_length(sample) * sample.grade.units)
+    >= limits.cutoff.units * length
+
+  lengths_add_up(samples, stretch.start, stretch.end)
+  score_is_metal_above_cutoff(core, limits.cutoff)
 }

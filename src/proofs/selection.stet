@@ -52,15 +52,6 @@ spec fn are_starts(profile: Profile, plans: [Plan], values: [Merit], end: Int) -
     }
 }
 
-proof fn deeper_starts(samples: [Sample], first: Int, later: Int) {
-  require 0 <= first <= later < samples.size
-  require every at in 1..samples.size { samples[at - 1].to <= samples[at].from }
-  claim samples[first].from <= samples[later].from
-  decreases later
-
-  if first < later { deeper_starts(samples, first, later - 1) }
-}
-
 proof fn window_has_allowed_starts(profile: Profile, plans: [Plan], values: [Merit], end: Size) {
   spec samples = profile.samples
   spec limits = profile.limits
@@ -82,7 +73,7 @@ proof fn window_has_allowed_starts(profile: Profile, plans: [Plan], values: [Mer
         and profile.score_above[end] >= profile.score_above[start])
   } by {
     profile_sums(profile, start, end)
-    if start >= values.size { deeper_starts(samples, values.size, start) }
+    if start >= values.size { rules.depths_increase(samples, values.size, start) }
   }
 }
 
