@@ -37,6 +37,10 @@ class Cleaning(unittest.TestCase):
         self.assertEqual(holes["A"], [sample(4, 0, 1, "0.05")])
         self.assertEqual(notes, [])
 
+    def test_headings_match_however_they_are_punctuated(self):
+        holes, _ = clean("Hole ID,From (m),Depth-To,Au (ppm)\nA,0,1,2\nB,1,2,3\n", "au_ppm")
+        self.assertEqual(holes, {"A": [sample(2, 0, 1, 2)], "B": [sample(3, 1, 2, 3)]})
+
     def test_a_reading_out_of_range_counts_as_the_least_it_could_be(self):
         self.assert_cleans("0,1,<5\n1,2,> 10\n", [sample(2, 0, 1, 0), sample(3, 1, 2, 10)], [2, 3])
 

@@ -7,7 +7,7 @@ from decimal import Decimal
 from itertools import groupby, pairwise
 from typing import NamedTuple
 
-HOLE_HEADINGS = ("hole", "hole_id", "holeid", "bhid")
+HOLE_HEADINGS = ("hole", "hole_id", "hole_name", "drillhole", "dhid", "bhid")
 FROM_HEADINGS = ("from", "depth_from", "from_m")
 TO_HEADINGS = ("to", "depth_to", "to_m")
 NO_ASSAY_CODES = {"", "-", "na", "n/a", "nan", "null", "ns", "nr", "is", "lc", "lnr"}
@@ -49,11 +49,10 @@ def clean(text, grade_heading="grade"):
     if header is None:
         raise TableError(header_line, "the table is empty")
 
-    headings = [cell.lower() for cell in header]
-    hole_column = _column(header_line, headings, HOLE_HEADINGS, is_required=False)
+    hole_column = _column(header_line, header, HOLE_HEADINGS, is_required=False)
     columns = [
-        _column(header_line, headings, names)
-        for names in (FROM_HEADINGS, TO_HEADINGS, (grade_heading.strip().lower(),))
+        _column(header_line, header, names)
+        for names in (FROM_HEADINGS, TO_HEADINGS, (grade_heading,))
     ]
 
     holes, notes = {}, []
@@ -94,8 +93,14 @@ def _rows(text):
         raise TableError(line, f"this isn't valid CSV: {error}") from error
 
 
-def _column(line, headings, names, is_required=True):
-    found = [column for column, heading in enumerate(headings) if heading in names]
+def _heading_key(heading):
+    """Makes "Hole ID" the same as "hole_id", and "From (m)" the same as "from_m"."""
+    return re.sub(r"[\s_()-]", "", heading).lower()
+
+
+def _column(line, header, names, is_required=True):
+    keys = {_heading_key(name) for name in names}
+    found = [column for column, heading in enumerate(header) if _heading_key(heading) in keys]
     if len(found) > 1:
         raise TableError(line, f"more than one column is named {' or '.join(names)}")
     if not found and is_required:
