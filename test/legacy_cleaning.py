@@ -4,6 +4,7 @@
 import sys
 import unittest
 from decimal import Decimal
+from itertools import product
 from pathlib import Path
 
 sys.dont_write_bytecode = True
@@ -53,6 +54,14 @@ class Cleaning(unittest.TestCase):
 
     def test_the_first_assay_of_a_repeated_sample_stands(self):
         self.assert_cleans("0,1,IS\n0,1,2\n0.0,1.00,9\n", [sample(3, 0, 1, 2)], [2, 4])
+
+    def test_every_row_is_kept_as_written_or_has_a_note(self):
+        choices = list(product([("0", "1"), ("1", "2"), ("", "")], ["2", "3", "<1", ">4", "NS"]))
+        for rows in product(choices, repeat=3):
+            holes, notes = clean(HEADER + "".join(f"{a},{b},{grade}\n" for (a, b), grade in rows))
+            for line, (depths, grade) in enumerate(rows, start=2):
+                if all(note.line != line for note in notes):
+                    self.assertIn(sample(line, *depths, grade), holes[""])
 
     def test_a_row_is_numbered_by_the_line_it_starts_on(self):
         holes, _ = clean('from,to,grade,remark\n0,1,2,"two\nlines"\n1,2,3,\n')
