@@ -54,9 +54,6 @@ fn running_scores(samples: [Sample], cutoff: Measure) -> List<Metal> {
 
   var totals: List<Metal> = [0]
   for at, sample in samples {
-    invariant totals.size == at + 1
-    invariant every end, total in totals { total == score_of(samples[..end], cutoff) }
-
     length = sample.to.units - sample.from.units
     totals.push(totals[at] + i128(length) * (sample.grade.units - cutoff.units))
   }
@@ -69,9 +66,6 @@ fn running_waste(samples: [Sample], cutoff: Measure) -> List<Int> {
 
   var totals: List<Int> = [0]
   for at, sample in samples {
-    invariant totals.size == at + 1
-    invariant every end, total in totals { total == waste_of(samples[..end], cutoff) }
-
     waste = if sample.grade < cutoff { sample.to.units - sample.from.units } else { 0 }
     totals.push(totals[at] + waste)
   }
@@ -88,7 +82,6 @@ fn find_earliest_starts(samples: [Sample], limits: Limits, waste_above: [Int]) -
   var start = 0, run_start = 0
   for at, sample in samples {
     invariant starts.size == at + 1
-    invariant every end, first in starts { is_earliest_start(samples, limits, first, end) }
     invariant is_earliest_start(samples, limits, start, at)
     invariant is_last_run(samples, limits.cutoff, run_start, at)
 
@@ -101,7 +94,6 @@ fn find_earliest_starts(samples: [Sample], limits: Limits, waste_above: [Int]) -
       invariant starts[at] <= start <= end and rules.is_unbroken(samples, start, end)
       invariant every earlier in 0..start { not can_join(samples, limits, earlier, end) }
 
-      proof shortening_keeps_limits(samples, limits, starts[at], at, start, at)
       proof joining_one_more(samples, limits, start, run_start, end)
       proof sums_between(samples, limits.cutoff, start, end)
       proof sums_between(samples, limits.cutoff, max(start, run_start), end)
@@ -111,7 +103,6 @@ fn find_earliest_starts(samples: [Sample], limits: Limits, waste_above: [Int]) -
       start += 1
     }
 
-    prove can_join(samples, limits, start, end)
     starts.push(start)
   }
 

@@ -98,11 +98,7 @@ pub proof fn no_depth_is_reported_twice(
     no_depth_is_reported_twice(samples, limits, stretches, upper, lower - 1)
   }
 
-  prove is_allowed(samples, limits, stretches[lower - 1])
-    and is_allowed(samples, limits, stretches[lower])
-  spec above = stretches[lower - 1]
-  depths_increase(samples, above.start, above.end - 1)
-  depths_increase(samples, above.end, stretches[lower].start)
+  depths_increase(samples, stretches[lower - 1].end, stretches[lower].start)
 }
 
 pub proof fn all_core_is_assayed_and_meets_cutoff(

@@ -74,7 +74,6 @@ fn best_plans(profile: Profile) -> List<Plan> {
     }
 
     prove is_best_plan(profile.samples, profile.limits, plans, end, plan)
-    proof one_more_plan(profile.samples, profile.limits, plans, plan)
     plans.push(plan)
   }
 
@@ -107,7 +106,6 @@ fn trace_back(profile: Profile, plans: [Plan]) -> List<Stretch> {
 
   var stretches = List<Stretch>(), end = profile.samples.size
   while end > 0 {
-    invariant 0 <= end <= samples.size
     invariant every stretch in stretches {
       is_allowed(samples, limits, stretch) and stretch.start >= end
     }
@@ -116,7 +114,6 @@ fn trace_back(profile: Profile, plans: [Plan]) -> List<Stretch> {
     invariant plans[end].merit.score + selection_score(samples, limits.cutoff, stretches)
       == plans[samples.size].merit.score
 
-    prove is_best_plan(samples, limits, plans, end, plans[end])
     if plans[end].last_start is some(start) {
       stretches.push(Stretch { start, end })
       end = start

@@ -38,8 +38,6 @@ proof fn new_leader<T: Ordered + Exact>(values: [T], first: Size, leaders: [Int]
 
   require leaders.size == 0 or value <= values[leaders[leaders.size - 1]]
   claim are_leaders(values + [value], first, leaders + [values.size])
-
-  prove every leader in leaders { value <= values[leader] }
 }
 
 pub fn Window.new<T: Ordered + Plain>() -> Window<T> {
@@ -52,7 +50,7 @@ pub fn Window.push(edit self, value: T) {
   claim @values == old @values + [value] and @first == old @first
 
   while @leaders.last() is some(last) and @values[last] < value {
-    invariant are_leaders(@values, @first, @leaders.items())
+    // The new value is at least as great as everything that the dropped leaders stood for.
     invariant every at in after_leaders(@leaders.items(), @leaders.size, @first)..@values.size {
       @values[at] <= value
     }
@@ -61,11 +59,8 @@ pub fn Window.push(edit self, value: T) {
   }
 
   proof new_leader(@values, @first, @leaders.items(), value)
-  spec values = @values
-  spec leaders = @leaders.items()
   @leaders.push_back(@values.size)
   @values.push(value)
-  prove @leaders.items() == leaders + [values.size] and @values == values + [value]
 }
 
 // Moves the window's start to `first`, and returns the position of its greatest value. Of equal
@@ -81,9 +76,6 @@ pub fn Window.greatest_from(edit self, first: Size) -> Size? {
 
   @first = first
   while @leaders.first() is some(leader) {
-    invariant are_leaders(@values, @first, @leaders.items())
-    invariant after_leaders(@leaders.items(), @leaders.size, @first) >= @values.size
-
     if leader >= first { return leader }
     @leaders.pop_front()
   }

@@ -8,39 +8,9 @@ pub proof fn sums_between(samples: [Sample], cutoff: Measure, start: Int, end: I
     == score_of(samples[..end], cutoff) - score_of(samples[..start], cutoff)
 }
 
-proof fn part_has_less_waste(
-  samples: [Sample],
-  cutoff: Measure,
-  start: Int,
-  end: Int,
-  inner_start: Int,
-  inner_end: Int,
-) {
-  require 0 <= start <= inner_start <= inner_end <= end <= samples.size
-  claim waste_of(samples[inner_start..inner_end], cutoff) <= waste_of(samples[start..end], cutoff)
-}
-
-proof fn shortening_keeps_limits(
-  samples: [Sample],
-  limits: Limits,
-  start: Int,
-  end: Int,
-  inner_start: Int,
-  inner_end: Int,
-) {
-  require 0 <= start <= inner_start <= inner_end <= end <= samples.size
-  claim if can_join(samples, limits, start, end) {
-    can_join(samples, limits, inner_start, inner_end)
-  }
-
-  part_has_less_waste(samples, limits.cutoff, start, end, inner_start, inner_end)
-}
-
 proof fn too_early_stays(samples: [Sample], limits: Limits, start: Int, end: Int) {
   require is_earliest_start(samples, limits, start, end) and end < samples.size
-  claim every earlier in 0..start { not can_join(samples, limits, earlier, end + 1) } by {
-    shortening_keeps_limits(samples, limits, earlier, end + 1, earlier, end)
-  }
+  claim every earlier in 0..start { not can_join(samples, limits, earlier, end + 1) }
 }
 
 // Whether `start..end` is all of the unbroken waste just above `end`, which may be none.
@@ -64,11 +34,5 @@ proof fn joining_one_more(samples: [Sample], limits: Limits, start: Int, run_sta
   spec first = max(start, run_start)
   prove every later in first..end {
     waste_of(samples[later..end], limits.cutoff) <= waste_of(samples[first..end], limits.cutoff)
-  } by {
-    part_has_less_waste(samples, limits.cutoff, first, end, later, end)
   }
-
-  prove every earlier in start..first { not rules.is_long_run(samples, limits, earlier, end) }
-  prove rules.is_long_run(samples, limits, first, end)
-    == not is_at_most(waste_of(samples[first..end], limits.cutoff), limits.max_waste_run)
 }

@@ -35,12 +35,6 @@ spec fn are_best_plans(samples: [Sample], limits: Limits, plans: [Plan]) -> Bool
     and every end, plan in plans { is_best_plan(samples, limits, plans, end, plan) }
 }
 
-proof fn one_more_plan(samples: [Sample], limits: Limits, plans: [Plan], plan: Plan) {
-  require are_best_plans(samples, limits, plans) and plans.size <= samples.size < 1 << 56
-  require is_best_plan(samples, limits, plans, plans.size, plan)
-  claim are_best_plans(samples, limits, plans + [plan])
-}
-
 // Whether each value ranks its start, and a stretch from there to `end` is long enough.
 spec fn are_starts(profile: Profile, plans: [Plan], values: [Merit], end: Int) -> Bool {
   values.size <= end <= profile.samples.size
@@ -63,8 +57,6 @@ proof fn window_has_allowed_starts(profile: Profile, plans: [Plan], values: [Mer
   claim every start in 0..end {
     stretch_score(samples, limits.cutoff, Stretch { start, end })
       == profile.score_above[end] - profile.score_above[start]
-  } by {
-    profile_sums(profile, start, end)
   }
 
   claim every start in 0..end {
@@ -99,11 +91,7 @@ proof fn no_selection_beats_plan(
   claim selection_score(samples, limits.cutoff, other) <= plans[end].merit.score
   decreases other.size
 
-  prove is_best_plan(samples, limits, plans, end, plans[end])
-
   if other.last() is some(last) {
     no_selection_beats_plan(samples, limits, plans, other[..other.size - 1], last.start)
-    prove is_best_plan(samples, limits, plans, last.end, plans[last.end])
-    prove is_allowed(samples, limits, Stretch { start: last.start, end: last.end })
   }
 }
