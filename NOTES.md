@@ -19,3 +19,35 @@
    old selection's.
 6. A reported grade is never higher than the true one, and never reads as below the cutoff.
 7. No sample is dropped or changed without a word.
+
+## Other rules
+Cleaning:
+- Headings match whatever their case, spaces, underscores, hyphens and parentheses. The hole may
+  also be `hole_id`, `hole_name`, `drillhole`, `dhid` or `bhid`, and the depths `depth_from` or
+  `from_m`, and `depth_to` or `to_m`. Other columns are ignored.
+- With no hole column, the table is one hole. Holes' names are compared exactly, and holes are
+  reported in the order that they first appear.
+- A reading out of range counts as the least that it could be: `<0.01` is 0, and `>10` is 10.
+- A grade that's blank, negative, `-`, NA, N/A, NaN, NULL, NS, NR, IS, LC or LNR is no assay. That
+  core is missing, as is any gap between samples, however small.
+- A row with neither depth is a control sample, and is left out. Blank rows are skipped.
+- Of rows with the same hole and depths, the first that has an assay stands.
+- Any other overlap refuses the whole table, even with a row that has no assay. So does an
+  unreadable number, a negative depth, a `to` that isn't past its `from`, a blank hole name or a row
+  with the wrong number of cells.
+- Numbers go up to a billion, with up to 9 decimal places. Others are refused, and never rounded.
+
+Selecting:
+- A sample exactly at the cutoff isn't waste, and a stretch exactly at a limit keeps it.
+- A stretch may begin or end in waste to reach the minimum length.
+- Of selections with the same score, the one that covers the most core wins, and then the one with
+  the fewest stretches.
+- The old method starts at the richest unused sample, and adds the richer neighbor while the cutoff
+  and the waste limits hold. It then trims waste that the minimum length doesn't need from the ends.
+  A stretch that's too short is dropped, and its core isn't used again.
+
+Reporting:
+- Depths, lengths and scores are exact. Grades are rounded down to 3 places, or to one more than the
+  cutoff has if that's finer, up to 9.
+- A difference is a group of overlapping stretches on which the methods disagree. Its gain is the new
+  score there minus the old, and is 0 if they tie.
