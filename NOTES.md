@@ -26,11 +26,12 @@ Cleaning:
   also be `hole_id`, `hole_name`, `drillhole`, `dhid` or `bhid`, and the depths `depth_from` or
   `from_m`, and `depth_to` or `to_m`. Other columns are ignored.
 - With no hole column, the table is one hole. Holes' names are compared exactly, and holes are
-  reported in the order that they first appear.
+  reported in the order that they first appear, even those with no assays or no ore.
 - A reading out of range counts as the least that it could be: `<0.01` is 0, and `>10` is 10.
 - A grade that's blank, negative, `-`, NA, N/A, NaN, NULL, NS, NR, IS, LC or LNR is no assay. That
   core is missing, as is any gap between samples, however small.
-- A row with neither depth is a control sample, and is left out. Blank rows are skipped.
+- A row with neither depth is a control sample, and is left out, along with the hole's name on it.
+  Blank rows are skipped.
 - Of rows with the same hole and depths, the first that has an assay stands.
 - Any other overlap refuses the whole table, even with a row that has no assay. So does an
   unreadable number, a negative depth, a `to` that isn't past its `from`, a blank hole name or a row

@@ -4,8 +4,9 @@
 import sys
 import unittest
 from decimal import Decimal
-from itertools import product
+from itertools import combinations, permutations, product
 from pathlib import Path
+from string import ascii_uppercase
 
 sys.dont_write_bytecode = True
 sys.path.insert(0, str(Path(__file__).resolve().parent.parent / "legacy"))
@@ -13,6 +14,12 @@ sys.path.insert(0, str(Path(__file__).resolve().parent.parent / "legacy"))
 from drillhole.cleaning import Sample, TableError, clean
 
 HEADER = "from,to,grade\n"
+
+# These are copied from NOTES.md, and not imported, so that a change to the module's own lists fails.
+NO_ASSAY_CODES = ["", "-", "NA", "N/A", "NaN", "NULL", "NS", "NR", "IS", "LC", "LNR"]
+HOLE_HEADINGS = ["hole", "hole_id", "hole_name", "drillhole", "dhid", "bhid"]
+FROM_HEADINGS = ["from", "depth_from", "from_m"]
+TO_HEADINGS = ["to", "depth_to", "to_m"]
 
 
 def sample(line, top, bottom, grade):
@@ -42,12 +49,46 @@ class Cleaning(unittest.TestCase):
         holes, _ = clean("Hole ID,From (m),Depth-To,Au (ppm)\nA,0,1,2\nB,1,2,3\n", "au_ppm")
         self.assertEqual(holes, {"A": [sample(2, 0, 1, 2)], "B": [sample(3, 1, 2, 3)]})
 
+    def test_each_name_for_a_column_is_known_in_any_position(self):
+        for hole, top, bottom in product(HOLE_HEADINGS, FROM_HEADINGS, TO_HEADINGS):
+            for columns in permutations([(hole, "A"), (top, "1"), (bottom, "2"), ("grade", "3")]):
+                text = "".join(",".join(row) + "\n" for row in zip(*columns))
+                self.assertEqual(clean(text), ({"A": [sample(2, 1, 2, 3)]}, []), text)
+
+    def test_other_columns_are_ignored(self):
+        text = "sample_id,hole_type,from,to,total,grade,grade_2\nS1,RC,1,2,9,3,high\n"
+        self.assertEqual(clean(text), ({"": [sample(2, 1, 2, 3)]}, []))
+
+    def test_holes_are_told_apart_by_their_exact_names(self):
+        names = ["DH-1", "dh-1", "DH1", "DH_1", "DH 1", "DH-01"]
+        holes, notes = clean("hole,from,to,grade\n" + "".join(f"{name},0,1,2\n" for name in names))
+        self.assertEqual(holes, {name: [sample(at, 0, 1, 2)] for at, name in enumerate(names, 2)})
+        self.assertEqual(notes, [])
+
+    def test_a_hole_with_no_assays_is_kept_but_a_control_sample_names_no_hole(self):
+        holes, _ = clean("hole,from,to,grade\nB,,,1\nC,,,1\n,,,1\nA,0,1,NS\nB,0,1,0\n")
+        self.assertEqual(list(holes.items()), [("A", []), ("B", [sample(6, 0, 1, 0)])])
+
+    def test_each_way_to_write_a_number_is_read_exactly(self):
+        for text in ["0", "-0", "+2", "2.", ".5", "002.50", "25E-1", "1e+2", "0." + "3" * 40]:
+            self.assert_cleans(f"0,1,{text}\n", [sample(2, 0, 1, text)], [])
+
+    def test_blank_rows_are_skipped(self):
+        self.assert_cleans("\n,,\n , \t,\n1 ,2 ,3 \n", [sample(5, 1, 2, 3)], [])
+
     def test_a_reading_out_of_range_counts_as_the_least_it_could_be(self):
         self.assert_cleans("0,1,<5\n1,2,> 10\n", [sample(2, 0, 1, 0), sample(3, 1, 2, 10)], [2, 3])
 
     def test_a_row_with_no_assay_leaves_a_gap(self):
-        for code in ["", "NS", "n/a", "NaN", "-", "-99", "-0.01"]:
-            self.assert_cleans(f"0,1,{code}\n1,2,3\n", [sample(3, 1, 2, 3)], [2])
+        for code in NO_ASSAY_CODES + ["-99", "-0.01"]:
+            for written in [code, code.lower(), code.upper()]:
+                self.assert_cleans(f"0,1,{written}\n1,2,3\n", [sample(3, 1, 2, 3)], [2])
+
+    def test_no_other_short_word_means_no_assay(self):
+        for size in [1, 2, 3]:
+            for letters in product(ascii_uppercase + "/-?*", repeat=size):
+                if (word := "".join(letters)) not in map(str.upper, NO_ASSAY_CODES):
+                    self.assert_refused(f"{HEADER}0,1,{word}", f"line 2: '{word}' isn't a grade")
 
     def test_a_control_sample_is_left_out(self):
         self.assert_cleans(",,4.5\n1,2,3\n", [sample(3, 1, 2, 3)], [2])
@@ -71,9 +112,23 @@ class Cleaning(unittest.TestCase):
         for rows in ["0,2,1\n1,3,1\n", "0,2,1\n0.5,1,LC\n"]:
             self.assert_refused(HEADER + rows, "line 3: this sample overlaps the one on line 2")
 
+    def test_two_rows_are_refused_just_if_they_share_some_core_but_not_all(self):
+        pieces = list(combinations(range(4), 2))
+        for (a, b), (c, d), grade in product(pieces, pieces, ["1", "NS"]):
+            text = f"{HEADER}{a},{b},1\n{c},{d},{grade}\n"
+            if max(a, c) < min(b, d) and (a, b) != (c, d):
+                self.assertRaisesRegex(TableError, "overlaps", clean, text)
+            else:
+                self.assertIn(sample(2, a, b, 1), clean(text)[0][""])
+
     def test_bad_rows_are_refused(self):
         for row, message in [
             ("1,1,2", "from (1) has to be less than to (1)"),
+            ("2,1,NS", "from (2) has to be less than to (1)"),
+            (",1,2", "'' isn't a depth"),
+            ("0,1,1_0", "'1_0' isn't a grade"),
+            ("0,1,=5", "'=5' isn't a grade"),
+            ("0,1", "expected 3 cells, but found 2"),
             ("-1,1,2", "'-1' isn't a depth"),
             ("0,,2", "'' isn't a depth"),
             ("0,Infinity,2", "'Infinity' isn't a depth"),
@@ -90,6 +145,7 @@ class Cleaning(unittest.TestCase):
         self.assert_refused("\n", "line 1: the table is empty")
         self.assert_refused("from,to,au\n", "line 1: no column is named grade")
         self.assert_refused("from,to,grade,Grade\n", "line 1: more than one column is named grade")
+        self.assertRaisesRegex(TableError, "more than one", clean, "hole,bhid,from,to,grade\n")
 
 
 unittest.main()
