@@ -45,7 +45,8 @@ Selecting:
   the fewest stretches.
 - The old method starts at the richest unused sample, and adds the richer neighbor while the cutoff
   and the waste limits hold. It then trims waste that the minimum length doesn't need from the ends.
-  A stretch that's too short is dropped, and its core isn't used again.
+  A stretch that's too short is dropped, and its core isn't used again. It trims the poorer end
+  first, and of two equal samples it prefers the shallower.
 
 Reporting:
 - Depths, lengths and scores are exact. Grades are rounded down to 3 places, or to one more than the

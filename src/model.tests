@@ -74,3 +74,49 @@ pub fn is_reportable(core: [Sample], limits: Limits) -> Bool {
 
   length(core) >= limits.min_length.units and score(core, limits) >= 0
 }
+
+// The old method as NOTES.md describes it, which judges the whole stretch again at each step.
+pub fn old_selection(samples: [Sample], limits: Limits) -> List<Stretch> {
+  var is_used = List.filled(samples.size, false), stretches = List<Stretch>()
+  for seed in List.filled_by(samples.size, at => at).sorted_by(at => -samples[at].grade.units) {
+    if is_used[seed] or samples[seed].grade < limits.cutoff { continue }
+    stretch = trimmed(samples, limits, grown(samples, limits, is_used, seed))
+    for at in stretch.start..stretch.end { is_used[at] = true }
+    if is_reportable(samples[stretch.start..stretch.end], limits) { stretches.push(stretch) }
+  }
+
+  stretches.sorted_by(stretch => stretch.start)
+}
+
+fn grown(samples: [Sample], limits: Limits, is_used: [Bool], seed: Size) -> Stretch {
+  any_length = Limits { ..limits, min_length: 0 }
+  var start = seed, end = seed + 1
+  loop {
+    can_go_up =
+      start > 0 and not is_used[start - 1] and is_reportable(samples[start - 1..end], any_length)
+    can_go_down =
+      end < samples.size and not is_used[end] and is_reportable(samples[start..end + 1], any_length)
+    if can_go_up and (not can_go_down or samples[start - 1].grade >= samples[end].grade) {
+      start -= 1
+    } else if can_go_down {
+      end += 1
+    } else {
+      return Stretch { start, end }
+    }
+  }
+}
+
+fn trimmed(samples: [Sample], limits: Limits, stretch: Stretch) -> Stretch {
+  (start, end) = (stretch.start, stretch.end)
+  (top, bottom) = (samples[start].grade, samples[end - 1].grade)
+  can_cut_top = top < limits.cutoff and length(samples[start + 1..end]) >= limits.min_length.units
+  can_cut_bottom =
+    bottom < limits.cutoff and length(samples[start..end - 1]) >= limits.min_length.units
+  if can_cut_top and (not can_cut_bottom or top < bottom) {
+    trimmed(samples, limits, Stretch { start: start + 1, end })
+  } else if can_cut_bottom {
+    trimmed(samples, limits, Stretch { start, end: end - 1 })
+  } else {
+    stretch
+  }
+}
