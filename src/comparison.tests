@@ -35,16 +35,8 @@ test "the old module selects as NOTES.md says" (pieces: List<Piece>, small: Smal
 }
 
 test "the old module breaks ties as NOTES.md says, in every hole of five samples" {
-  limits = each(
-    Limits { cutoff: 1 },
-    Limits { cutoff: 1, min_length: 2 },
-    Limits { cutoff: 1, min_length: 3, max_waste: 1 },
-    Limits { cutoff: 1, min_length: 2, max_waste_run: 1 },
-  )
-  grades: List<Text> = ["0", "0.5", "1.5", "2"]
-  for hole in 0..grades.size.pow(5) {
-    words = List.filled_by(5, at => grades[hole / grades.size.pow(at) % grades.size])
-    samples = hole_with(words.join(" "))
+  limits = each(model.tight_limits)
+  for samples in model.holes_of_five() {
     expect Comparison(samples, limits).greedy == model.old_selection(samples, limits)
   }
 }

@@ -44,6 +44,21 @@ pub fn hole_with(grades: Str) -> Samples {
   samples
 }
 
+// Every hole of five samples with two grades of waste and two of ore, at a cutoff of 1.
+pub fn holes_of_five() -> List<Samples> {
+  grades: List<Text> = ["0", "0.5", "1.5", "2"]
+  List.filled_by(grades.size.pow(5), hole => {
+    hole_with(List.filled_by(5, at => grades[hole / grades.size.pow(at) % grades.size]).join(" "))
+  })
+}
+
+pub const tight_limits = [
+  Limits { cutoff: 1 },
+  Limits { cutoff: 1, min_length: 2 },
+  Limits { cutoff: 1, min_length: 3, max_waste: 1 },
+  Limits { cutoff: 1, min_length: 2, max_waste_run: 1 },
+]
+
 pub fn stretches_at(slices: [(Size, Size)]) -> List<Stretch> {
   slices.map(((start, end)) => Stretch { start, end })
 }
@@ -73,6 +88,21 @@ pub fn is_reportable(core: [Sample], limits: Limits) -> Bool {
   }
 
   length(core) >= limits.min_length.units and score(core, limits) >= 0
+}
+
+// Tries every selection, and returns the greatest score, then length, then minus the count.
+pub fn best_by_search(samples: [Sample], limits: Limits) -> (i128, Int, Int) {
+  if samples.is_empty() { return (0, 0, 0) }
+  var greatest = best_by_search(samples[1..], limits)
+  for end in 1..=samples.size {
+    core = samples[..end]
+    if not is_reportable(core, limits) { continue }
+    (rest_score, rest_length, minus_count) = best_by_search(samples[end..], limits)
+    merit = (rest_score + score(core, limits), rest_length + length(core), minus_count - 1)
+    if merit > greatest { greatest = merit }
+  }
+
+  greatest
 }
 
 // The old method as NOTES.md describes it, which judges the whole stretch again at each step.

@@ -1,4 +1,5 @@
 import ./model { Piece, SmallLimits, hole_of, hole_with }
+import ./printed
 import ./rules { Limits }
 import ./samples { Number }
 
@@ -71,5 +72,17 @@ test "each printed row can be recomputed from its depths" (
     expect grade >= limits.cutoff
     expect i128(grade.units) * length.units <= model.metal(core)
     expect i128((grade + 0.001).units) * length.units > model.metal(core)
+  }
+}
+
+test "the whole report is as the model says" (pieces: List<Piece>, small: SmallLimits) {
+  (samples, limits) = (hole_of(pieces.first_items(9)), small.limits())
+  printed.expect_report(of_hole("A", Comparison(samples, limits)), "A", samples, limits)
+}
+
+test "the whole report is as the model says, for every hole of five samples" {
+  limits = each(model.tight_limits)
+  for samples in model.holes_of_five() {
+    printed.expect_report(of_hole("A", Comparison(samples, limits)), "A", samples, limits)
   }
 }

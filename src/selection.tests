@@ -38,21 +38,6 @@ test "the largest numbers don't overflow" {
   expect best_stretches(profile) == stretches_at([(0, 2)])
 }
 
-// Tries every selection, and returns the greatest score, then length, then minus the count.
-fn best_by_search(samples: [Sample], limits: Limits) -> (i128, Int, Int) {
-  if samples.is_empty() { return (0, 0, 0) }
-  var greatest = best_by_search(samples[1..], limits)
-  for end in 1..=samples.size {
-    core = samples[..end]
-    if not model.is_reportable(core, limits) { continue }
-    (score, length, minus_count) = best_by_search(samples[end..], limits)
-    merit = (score + model.score(core, limits), length + model.length(core), minus_count - 1)
-    if merit > greatest { greatest = merit }
-  }
-
-  greatest
-}
-
 test "the selection is as good as the best of all" (pieces: List<Piece>, small: SmallLimits) {
   (samples, limits) = (hole_of(pieces.first_items(9)), small.limits())
   stretches = best_stretches(Profile(samples, limits))
@@ -66,5 +51,5 @@ test "the selection is as good as the best of all" (pieces: List<Piece>, small: 
     previous_end = stretch.end
   }
 
-  expect (score, length, -stretches.size) == best_by_search(samples, limits)
+  expect (score, length, -stretches.size) == model.best_by_search(samples, limits)
 }

@@ -1,0 +1,106 @@
+// Checks every word of a hole's printed report against the plain model.
+import decimal
+import ./model
+import ./rules { Limits, Stretch }
+import ./samples { Number, Sample }
+
+const stretch_headings = "From To Length Grade Waste Score"
+
+// The cutoff has at most two places, and the hole is small enough to search.
+pub fn expect_report(text: Str, name: Str, samples: [Sample], limits: Limits) {
+  lines = text.lines().filter(line => not line.is_empty()).map(without_padding)
+
+  // Several selections can tie for the best, so the one that was printed is judged.
+  best = printed_selection(lines, samples)
+  cores = best.map(stretch => samples[stretch.start..stretch.end])
+  expect cores.all(core => model.is_reportable(core, limits))
+  expect every at in 1..best.size { best[at - 1].end <= best[at].start }
+  expect (total(samples, limits, best), cores.sum(core => model.length(core)), -best.size)
+    == model.best_by_search(samples, limits)
+
+  greedy = model.old_selection(samples, limits)
+  var expected: List<Text> = if name.is_empty() { [] } else { ["Hole {name}"] }
+  expected.push("New method: {summary(samples, limits, best)}")
+  expected.push("Old method: {summary(samples, limits, greedy)}")
+  if not best.is_empty() { expected.push(stretch_headings) }
+  expected.append(best.map(stretch => row(samples, limits, stretch)))
+  if best != greedy {
+    expected.push("Where they differ Gain Method {stretch_headings}")
+    expected.append(difference_rows(samples, limits, best, greedy))
+  } else if not best.is_empty() {
+    expected.push("The methods agree.")
+  }
+
+  expect lines == expected
+}
+
+// Leaves out the spaces and zeros that line up the columns.
+fn without_padding(line: Str) -> Text {
+  line.words().map(word => word.without_trailing_zeros()).join(" ")
+}
+
+fn printed_selection(lines: [Text], samples: [Sample]) -> List<Stretch> {
+  heading = lines.find(stretch_headings) else return []
+  var stretches = List<Stretch>()
+  for line in lines[heading + 1..] {
+    depths = line.words().filter_map(word => Number.read(word))
+    [from, to, ..] = depths else break
+    start = samples.find_where(sample => sample.from == from) else panic("no sample starts there")
+    last = samples.find_where(sample => sample.to == to) else panic("no sample ends there")
+    stretches.push(Stretch { start, end: last + 1 })
+  }
+
+  stretches
+}
+
+fn exact(units: i128, places: decimal.Places = 9) -> Text {
+  decimal.text(units, places).without_trailing_zeros()
+}
+
+fn total(samples: [Sample], limits: Limits, stretches: [Stretch]) -> i128 {
+  stretches.sum(stretch => model.score(samples[stretch.start..stretch.end], limits))
+}
+
+fn summary(samples: [Sample], limits: Limits, stretches: [Stretch]) -> Text {
+  noun = if stretches.size == 1 { "stretch" } else { "stretches" }
+  "{stretches.size} {noun}, score {exact(total(samples, limits, stretches), 18)}"
+}
+
+fn row(samples: [Sample], limits: Limits, stretch: Stretch) -> Text {
+  core = samples[stretch.start..stretch.end]
+  [
+    exact(core[0].from.units),
+    exact(core[core.size - 1].to.units),
+    exact(model.length(core)),
+    exact(model.metal(core) / model.length(core) / 1_000_000, 3),
+    exact(model.waste(core, limits)),
+    exact(model.score(core, limits), 18),
+  ].join(" ")
+}
+
+// Cuts the hole wherever neither method has a stretch across, and compares the pieces.
+fn difference_rows(
+  samples: [Sample],
+  limits: Limits,
+  best: [Stretch],
+  greedy: [Stretch],
+) -> List<Text> {
+  var rows = List<Text>(), start = 0
+  for end in 1..=samples.size {
+    if (best + greedy).any(stretch => stretch.start < end < stretch.end) { continue }
+    in_best = best.filter(stretch => start <= stretch.start < end)
+    in_greedy = greedy.filter(stretch => start <= stretch.start < end)
+    if in_best != in_greedy {
+      var part = in_best.map(stretch => "new {row(samples, limits, stretch)}")
+      part.append(in_greedy.map(stretch => "old {row(samples, limits, stretch)}"))
+      depths = "{exact(samples[start].from.units)} to {exact(samples[end - 1].to.units)}"
+      gain = total(samples, limits, in_best) - total(samples, limits, in_greedy)
+      part[0] = "{depths} {exact(gain, 18)} {part[0]}"
+      rows.append(part)
+    }
+
+    start = end
+  }
+
+  rows
+}
