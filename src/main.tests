@@ -1,7 +1,9 @@
 // These tests run the real main, and the real Python, on a simulated machine.
 import server/scenarios { CommandResult, run_command }
-import ./model { stretches_at }
+import ./drawn_table { DrawnTable }
+import ./model { SmallLimits, stretches_at }
 import ./old_module { OldModule }
+import ./printed
 
 const example: [u8] = embed "../example/assays.csv"
 
@@ -48,6 +50,55 @@ test "the example in README.md" with scenarios {
     """
   expect run_on(example, "--grade au --cutoff 0.5 --min-length 2 --max-waste 3")
     == CommandResult { stdout, stderr }
+}
+
+fn options_for(limits: Limits) -> Text {
+  var options = "--cutoff {limits.cutoff} --min-length {limits.min_length}"
+  if limits.max_waste is some(most) { options.add(" --max-waste {most}") }
+  if limits.max_waste_run is some(most) { options.add(" --max-waste-run {most}") }
+  options
+}
+
+test "each hole of a drawn table is reported from its own rows, with every note" (
+  seed: u64,
+  small: SmallLimits,
+) with scenarios {
+  (drawn, limits) = (DrawnTable(seed), small.limits())
+  outcome = run_on(drawn.text, options_for(limits))
+  expect outcome.exit_code == 0
+  expect outcome.stderr == drawn.notes.map(note => "best-intervals: {note}\n").join("")
+
+  reports = "\n{outcome.stdout}".split_text("\nHole ").list()[1..]
+  expect reports.size == drawn.holes.size
+  for at, hole in drawn.holes {
+    printed.expect_report("Hole {reports[at]}", hole.name, hole.samples, limits)
+  }
+}
+
+test "a hole is reported even if its grades are all 0, or it has no assays" with scenarios {
+  nothing = "New method: 0 stretches, score 0.00\nOld method: 0 stretches, score 0.00\n"
+  expect run_on("hole,from,to,grade\nA,0,1,0\nA,1,2,0\nB,0,1,LNR\n", "--cutoff 1")
+    == CommandResult {
+      stdout: "Hole A\n{nothing}\nHole B\n{nothing}",
+      stderr: "best-intervals: line 4: grade 'LNR' isn't an assay, so the row is left out\n",
+    }
+}
+
+test "every note is printed, however many there are" with scenarios {
+  count = 300
+  outcome = run_on("from,to,grade\n{",,1\n".repeat(count)}", "--cutoff 1")
+  expect outcome.exit_code == 0 and outcome.stdout == "The table has no samples.\n"
+  expect outcome.stderr
+    == List
+      .filled_by(count, at => {
+        "best-intervals: line {at + 2}: no depths, so it's left out as a control sample\n"
+      })
+      .join("")
+}
+
+test "with no minimum length, the shortest sample is a stretch" with scenarios {
+  expect run_on("from,to,grade\n0,1e-9,2\n", "--cutoff 1").stdout
+    .starts_with("New method: 1 stretch, score 0.000000001\n")
 }
 
 test "each waste option sets its own limit" with scenarios {

@@ -8,7 +8,7 @@ pub type Thickness = Int where 1 <= it <= 3
 pub data Piece { length: Thickness, grade: Small, skipped: Small }
 pub data SmallLimits { cutoff: Small, min_length: Small, max_waste: Small?, max_waste_run: Small? }
 
-fn tenths(count: Int) -> Measure { Number.units(count * 100_000_000) }
+pub fn tenths(count: Int) -> Measure { Number.units(count * 100_000_000) }
 
 // About one piece in seven has missing core above it.
 pub fn hole_of(pieces: [Piece]) -> Samples {

@@ -1,0 +1,112 @@
+// Draws untidy tables of several holes, and says what cleaning should make of them.
+import random { Rng }
+import ./model { Piece }
+import ./samples { Hole, Measure, Sample }
+
+pub data DrawnTable { text: Text, holes: List<Hole>, notes: List<Text> }
+
+// How a row's grade is written. A control sample has a grade but no depths.
+type Reading = plain | below_range | above_range | no_assay | control
+data DrawnRow { hole: Text, sample: Sample, reading: Reading }
+
+const names: List<Text> = ["A", "a", "A 1", "B", "10", "9"]
+const readings = [Reading.below_range, :above_range, :no_assay, :control]
+
+pub fn DrawnTable.new(seed: u64) -> DrawnTable {
+  var rng = random.new(seed), rows = List<DrawnRow>()
+  for name in rng.sample(names, rng.between(2, names.size)) {
+    rows.append(draw_hole(edit rng, name))
+  }
+
+  rng.shuffle(edit rows)
+  DrawnTable {
+    text: "hole,from,to,grade\n{rows.map(row => row.line()).join("")}",
+    holes: cleaned_holes(rows),
+    notes: List.filled_by(rows.size, at => notes_on(rows, at)).flat_map(notes => notes),
+  }
+}
+
+// All holes start near the top, so their depths clash. Some are barren, and some rows repeat.
+fn draw_hole(edit rng: Rng, name: Str) -> List<DrawnRow> {
+  richest = if rng.chance(0.2) { 0 } else { 6 }
+  pieces = List.filled_by(rng.between(1, 9), _ => {
+    Piece { length: rng.between(1, 3), grade: 0, skipped: rng.below(7) }
+  })
+
+  var rows = List<DrawnRow>()
+  for piece in model.hole_of(pieces) {
+    for _ in 0..if rng.chance(0.2) { 2 } else { 1 } {
+      sample = Sample { ..piece, grade: model.tenths(rng.between(0, richest)) }
+      reading = if rng.chance(0.3) { readings[rng.below(readings.size)] } else { :plain }
+      rows.push(DrawnRow { hole: name, sample, reading })
+    }
+  }
+
+  rows
+}
+
+fn written(number: Measure) -> Text { number.text().without_trailing_zeros() }
+
+fn DrawnRow.cell(self) -> Text {
+  match @reading {
+    :plain | :control => written(@sample.grade)
+    :below_range => "<{written(@sample.grade)}"
+    :above_range => ">{written(@sample.grade)}"
+    :no_assay => "LNR"
+  }
+}
+
+fn DrawnRow.line(self) -> Text {
+  depths = if @reading is :control { "," } else { "{written(@sample.from)},{written(@sample.to)}" }
+  "{@hole},{depths},{@cell()}\n"
+}
+
+fn DrawnRow.assay(self) -> Sample? {
+  match @reading {
+    :plain | :above_range => @sample
+    :below_range => Sample { ..@sample, grade: 0 }
+    :no_assay | :control => none
+  }
+}
+
+// The position of the first row that has an assay of the same core as this one.
+fn first_assay(rows: [DrawnRow], row: DrawnRow) -> Size? {
+  rows.find_where(other => {
+    other.hole == row.hole and other.sample.from == row.sample.from and other.assay() is not none
+  })
+}
+
+fn cleaned_holes(rows: [DrawnRow]) -> List<Hole> {
+  var by_name = Map<Text, List<Sample>>()
+  for at, row in rows {
+    if row.reading is :control { continue }
+    edit samples = by_name.get_or_insert(row.hole, [])
+    if row.assay() is some(sample) and first_assay(rows, row) == at { samples.push(sample) }
+  }
+
+  by_name.map((name, samples) => Hole { name, samples: samples.sorted_by(sample => sample.from) })
+}
+
+// The header is line 1, so the row at position 0 is line 2.
+fn notes_on(rows: [DrawnRow], at: Size) -> List<Text> {
+  row = rows[at]
+  about_grade = "line {at + 2}: grade '{row.cell()}'"
+  assay = row.assay() else {
+    if row.reading is :no_assay {
+      return ["{about_grade} isn't an assay, so the row is left out"]
+    }
+
+    return ["line {at + 2}: no depths, so it's left out as a control sample"]
+  }
+
+  var notes = List<Text>()
+  if row.reading is not :plain {
+    notes.push("{about_grade} is beyond the assay's range, and counts as {written(assay.grade)}")
+  }
+
+  if first_assay(rows, row) is some(first) and first != at {
+    notes.push("line {at + 2}: repeats line {first + 2}, so it's left out")
+  }
+
+  notes
+}
