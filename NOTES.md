@@ -49,6 +49,7 @@ Selecting:
   first, and of two equal samples it prefers the shallower.
 
 Reporting:
+- If the cleaning's notes can't be written to standard error, nothing is reported.
 - Depths, lengths and scores are exact. Grades are rounded down to 3 places, or to one more than the
   cutoff has if that's finer, up to 9.
 - A difference is a group of overlapping stretches on which the methods disagree. Its gain is the new

@@ -1,8 +1,10 @@
 import cli
 import io
+import printf
 import system
+import unix { Stderr }
 import ./comparison { Comparison, GreedyBrokeLimits }
-import ./old_module { BadTable }
+import ./old_module { BadTable, Note }
 import ./report
 import ./rules { Limits }
 import ./sample_table { SampleTable }
@@ -37,14 +39,22 @@ fn Options.limits(self) -> Limits {
   }
 }
 
-fn about_line(line: Int, message: Str) -> LogLine {
-  "best-intervals: line {line}: {system.unquoted_line(message)}"
+data NotesLost {}
+
+fn note_line(note: Note) -> Text {
+  "best-intervals: line {note.line}: {printf.replace_control_chars(note.message)}\n"
+}
+
+// Log.line would ignore a write that failed, and rows would then be dropped without a word.
+fn print_notes(notes: [Note]) {
+  if notes.is_empty() { return }
+  if Stderr.write(notes.map(note_line).join("")) is not :done { fail NotesLost {} }
 }
 
 // Makes the whole report before any is printed, so that a failure can't leave a part of one.
 fn make_report(options: Options) -> Text {
   cleaned = SampleTable.read(io.read_text(options.table.path()), options.grade)
-  for note in cleaned.notes { Log.line(about_line(note.line, note.message)) }
+  print_notes(cleaned.notes)
   if cleaned.holes.is_empty() { return "The table has no samples.\n" }
 
   limits = options.limits()
@@ -55,8 +65,10 @@ fn main() -> u8 {
   options = cli.read<Options>("best-intervals") catch e { return cli.report(e) }
   text = make_report(options) catch e {
     return match e {
-      BadTable(bad) => io.report(1, about_line(bad.line, bad.message))
+      BadTable(bad) =>
+        io.report(1, "best-intervals: line {bad.line}: {system.unquoted_line(bad.message)}")
       io.Error(reason) => io.report(2, "best-intervals: {reason}")
+      NotesLost(_) => io.report(3, "best-intervals: the notes on the cleaning were lost")
       GreedyBrokeLimits(_) =>
         io.report(3, "best-intervals: the old module's selection breaks the limits")
     }
