@@ -8,20 +8,27 @@ from fractions import Fraction
 from itertools import takewhile
 
 SAMPLE_COUNT = 100_000  # A kilometer of core, scanned every centimeter.
+LIMITS = "--cutoff 0.8 --min-length 5 --max-waste 3 --max-waste-run 2".split()
 
 
-def run(rows, *options):
-    """Returns both methods' scores and the rows of the new method's table."""
+def run_command(header, rows, options):
     with open("table.csv", "w") as table:
-        table.write("from,to,grade\n")
+        table.write(header + "\n")
         table.writelines(",".join(row) + "\n" for row in rows)
 
     command = [os.environ["PROGRAM"], "table.csv", *options]
-    done = subprocess.run(command, capture_output=True, text=True, check=True, timeout=120)
-    lines = done.stdout.splitlines()
+    return subprocess.run(command, capture_output=True, text=True, check=True, timeout=120)
+
+
+def read_report(lines):
+    """Returns both methods' scores and the rows of the new method's table."""
     new_score, old_score = (Fraction(line.split()[-1]) for line in lines[:2])
     stretches = [[Fraction(cell) for cell in line.split()] for line in takewhile(bool, lines[4:])]
     return new_score, old_score, stretches
+
+
+def run(rows, *options):
+    return read_report(run_command("from,to,grade", rows, options).stdout.splitlines())
 
 
 def depth(centimeters):
@@ -32,11 +39,10 @@ def even_rows(grade_at):
     return [(depth(at), depth(at + 1), grade_at(at)) for at in range(SAMPLE_COUNT)]
 
 
-def veined_rows():
+def veined_rows(generator, count):
     """Shuffled rows of uneven length, with rich zones and some missing core."""
-    generator = random.Random(1)
     rows, top, is_rich = [], 0, False
-    for _ in range(SAMPLE_COUNT):
+    for _ in range(count):
         is_rich ^= generator.random() < 0.05
         top += 7 if generator.random() < 0.01 else 0
         bottom = top + generator.randint(30, 200)
@@ -47,10 +53,9 @@ def veined_rows():
     return rows
 
 
-def check_veined_hole():
-    rows, cutoff = veined_rows(), Fraction("0.8")
-    limits = "--cutoff 0.8 --min-length 5 --max-waste 3 --max-waste-run 2"
-    new_score, old_score, stretches = run(rows, *limits.split())
+def check_stretches(stretches, rows):
+    """Checks stretches that were selected under LIMITS."""
+    cutoff = Fraction("0.8")
     samples = {Fraction(top): (Fraction(bottom), Fraction(grade)) for top, bottom, grade in rows}
 
     reached = 0
@@ -71,8 +76,45 @@ def check_veined_hole():
         assert cutoff <= grade <= metal / length < grade + Fraction(1, 1000)
         assert score == metal - cutoff * length
 
+
+def check_veined_hole():
+    rows = veined_rows(random.Random(1), SAMPLE_COUNT)
+    new_score, old_score, stretches = run(rows, *LIMITS)
+    check_stretches(stretches, rows)
     assert len(stretches) > 1000
     assert new_score == sum(stretch[-1] for stretch in stretches) > old_score
+
+
+def check_many_holes():
+    """No hole or note is lost from a table of 2,000 holes, whose rows are shuffled together."""
+    generator = random.Random(2)
+    table = [
+        (f"DH-{hole}", top, bottom, "LNR" if generator.random() < 0.1 else grade)
+        for hole in range(2000)
+        for top, bottom, grade in veined_rows(generator, 30)
+    ]
+    generator.shuffle(table)
+    done = run_command("hole,from,to,grade", table, LIMITS)
+
+    holes, notes = {}, []
+    for line, (name, top, bottom, grade) in enumerate(table, start=2):
+        rows = holes.setdefault(name, [])
+        if grade == "LNR":
+            notes.append(f"line {line}: grade 'LNR' isn't an assay, so the row is left out")
+        else:
+            rows.append((top, bottom, grade))
+
+    assert done.stderr.splitlines() == [f"best-intervals: {note}" for note in notes]
+    reports = [report.splitlines() for report in done.stdout.split("Hole ")[1:]]
+    assert [lines[0] for lines in reports] == list(holes)
+
+    count = 0
+    for name, *lines in reports:
+        new_score, old_score, stretches = read_report(lines)
+        check_stretches(stretches, holes[name])
+        assert new_score == sum(stretch[-1] for stretch in stretches) >= old_score
+        count += len(stretches)
+    assert count > 1000
 
 
 def check_slow_shapes():
@@ -88,4 +130,5 @@ def check_slow_shapes():
 
 
 check_veined_hole()
+check_many_holes()
 check_slow_shapes()
