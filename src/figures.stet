@@ -1,4 +1,6 @@
 // Writes the report's numbers. Only a grade is ever rounded.
+part proofs/figures
+
 import ./rules { Metal }
 import ./samples { Measure, Number, places }
 
@@ -6,7 +8,22 @@ const least_places = 2
 const least_grade_places = 3
 
 // A number that's written exactly, and is `units` divided by 10 to the power of `scale`.
-pub type Figure { units: i128, scale: Int, least_places: Int } where units >= 0
+pub type Figure { pub readonly units: i128, pub readonly scale: Int, least_places: Int }
+  where @units >= 0 and 1 <= @least_places <= @scale <= 18
+
+// What a reader takes the text for, in units of that many decimal places. It's none unless the text
+// is digits, a point and more digits, with no more places than that.
+pub spec fn number_in(text: [u8], scale: Int) -> Int? {
+  point = try text.find_where(byte => byte == '.')
+  (whole, fraction) = (text[..point], text[point + 1..])
+  if not are_digits(whole) or not are_digits(fraction) or fraction.size > scale { return none }
+  value_of_digits(whole, 10) * pow10(scale)
+    + value_of_digits(fraction, 10) * pow10(scale - fraction.size)
+}
+
+spec fn are_digits(text: [u8]) -> Bool {
+  text.size > 0 and every byte in text { '0' <= byte <= '9' }
+}
 
 pub fn Figure.of_measure(units: Int) -> Figure { Figure { units, scale: places, least_places } }
 
@@ -16,6 +33,10 @@ pub fn Figure.of_score(score: Metal) -> Figure {
 
 // The length-weighted grade of core that has this score and length.
 pub fn Figure.of_grade(score: Metal, length: Int, cutoff: Measure) -> Figure {
+  spec metal = score + cutoff.units * length
+  claim result.scale == 9 and result.units >= cutoff.units
+  claim result.units * length <= metal < (result.units + 1_000_000) * length
+
   shown = (places_in(cutoff.units, places) + 1).clamp(least_grade_places, places)
   units = rounded_grade(score, length, cutoff, step: Int.pow(10, places - shown))
   Figure { units, scale: places, least_places: shown }
@@ -32,8 +53,13 @@ fn rounded_grade(score: Metal, length: Int, cutoff: Measure, step: Int) -> i128 
 }
 
 fn places_in(units: i128, scale: Int) -> Int {
+  require units >= 0 and scale >= 0
+  claim 0 <= result <= scale and units % pow10(scale - result) == 0
+
   var rest = units, count = scale
   while count > 0 and rest % 10 == 0 {
+    invariant 0 <= count <= scale and rest >= 0 and units == rest * pow10(scale - count)
+
     rest /= 10
     count -= 1
   }
@@ -41,20 +67,48 @@ fn places_in(units: i128, scale: Int) -> Int {
   count
 }
 
-fn Figure.places_needed(self) -> Int { max(places_in(@units, @scale), @least_places) }
+// Whether nothing is lost by writing it with this many places.
+spec fn Figure.fits(self, shown: Int) -> Bool {
+  1 <= shown <= @scale and @units % pow10(@scale - shown) == 0
+}
+
+fn Figure.places_needed(self) -> Int {
+  claim 1 <= result <= @scale and every shown in result..=@scale { @fits(shown) }
+
+  needed = places_in(@units, @scale)
+  prove every shown in max(needed, 1)..=@scale { @fits(shown) } by {
+    more_places_are_exact(@units, @scale, needed, shown)
+  }
+
+  max(needed, @least_places)
+}
 
 fn Figure.to_places(self, shown: Int) -> Text {
+  proved require @fits(shown)
+  claim number_in(result.bytes, @scale) == @units
+
   digits = @units.text().pad_start(@scale + 1, '0')
   point = digits.size - @scale
+  proof padded_digits(@units, @scale + 1)
+  proof point_reads_back(digits.bytes, @scale, shown)
   "{digits[..point]}.{digits[point..point + shown]}"
 }
 
 pub Figure is Shown {
-  fn text(self) -> Text { @to_places(@places_needed()) }
+  fn text(self) -> Text {
+    claim number_in(result.bytes, @scale) == @units
+
+    @to_places(@places_needed())
+  }
 }
 
 // Writes figures of one kind with the same number of places, so that their points line up.
 pub fn column(figures: [Figure]) -> List<Text> {
+  proved require every figure in figures { figure.scale == figures[0].scale }
+  claim result.size == figures.size
+  claim every at, figure in figures { number_in(result[at].bytes, figure.scale) == figure.units }
+
   shown = figures.map(figure => figure.places_needed()).max() else return []
+  prove every figure in figures { figure.fits(shown) }
   figures.map(figure => figure.to_places(shown))
 }
