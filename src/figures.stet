@@ -14,6 +14,8 @@ pub type Figure { pub readonly units: i128, pub readonly scale: Int, least_place
 // What a reader takes the text for, in units of that many decimal places. It's none unless the text
 // is digits, a point and more digits, with no more places than that.
 pub spec fn number_in(text: [u8], scale: Int) -> Int? {
+  opaque
+
   point = try text.find_where(byte => byte == '.')
   (whole, fraction) = (text[..point], text[point + 1..])
   if not are_digits(whole) or not are_digits(fraction) or fraction.size > scale { return none }

@@ -3,9 +3,10 @@ import printf
 import unicode
 import ./comparison { Comparison }
 import ./differences { Difference }
-import ./figures { Figure }
+import ./figures { Figure, number_in }
 import ./profile { Profile }
-import ./rules { Stretch }
+import ./rules { Stretch, is_allowed, selection_score }
+import ./samples { Measure, Sample }
 
 const stretch_headings: List<Text> = ["From", "To", "Length", "Grade", "Waste", "Score"]
 
@@ -34,20 +35,58 @@ fn summary(profile: Profile, stretches: [Stretch]) -> Text {
   "{stretches.size.with_noun("stretch", "stretches")}, score {score}"
 }
 
-// The cells below stretch_headings, with a row for each stretch.
+// Whether these cells, below stretch_headings, say what a reader would work out from the samples.
+spec fn is_row_of(cells: [Text], samples: [Sample], cutoff: Measure, stretch: Stretch) -> Bool {
+  if cells.size != 6 or stretch.end > samples.size { return false }
+  core = samples[stretch.start..stretch.end]
+  (length, metal) = (rules.length_of(core), rules.metal_of(core))
+  number_in(cells[0].bytes, 9) == samples[stretch.start].from.units
+    and number_in(cells[1].bytes, 9) == samples[stretch.end - 1].to.units
+    and number_in(cells[2].bytes, 9) == length
+    and is_grade_of(cells[3].bytes, metal, length, cutoff)
+    and number_in(cells[4].bytes, 9) == rules.waste_of(core, cutoff)
+    and number_in(cells[5].bytes, 18) == metal - cutoff.units * length
+}
+
+// It's never below the cutoff or above the true grade, and is within 0.001 of the true grade.
+spec fn is_grade_of(cell: [u8], metal: Int, length: Int, cutoff: Measure) -> Bool {
+  number_in(cell, 9) is some(grade)
+    and grade >= cutoff.units
+    and grade * length <= metal < (grade + 1_000_000) * length
+}
+
 fn stretch_rows(profile: Profile, stretches: [Stretch]) -> List<List<Text>> {
+  spec samples = profile.samples
+  spec limits = profile.limits
+  claim result.size == stretches.size
+  claim every at, stretch in stretches {
+    if is_allowed(samples, limits, stretch) {
+      is_row_of(result[at], samples, limits.cutoff, stretch)
+    }
+  }
+
   cutoff = profile.limits.cutoff
-  columns = [
-    figures.column(stretches.map(stretch => top(profile, stretch))),
-    figures.column(stretches.map(stretch => bottom(profile, stretch))),
-    figures.column(stretches.map(stretch => Figure.of_measure(profile.length(stretch)))),
-    figures.column(stretches.map(stretch => {
-      Figure.of_grade(profile.score(stretch), profile.length(stretch), cutoff)
-    })),
-    figures.column(stretches.map(stretch => Figure.of_measure(profile.waste(stretch)))),
-    figures.column(stretches.map(stretch => Figure.of_score(profile.score(stretch)))),
-  ]
-  List.filled_by(stretches.size, row => columns.map(column => column[row]))
+  tops = figures.column(stretches.map(stretch => top(profile, stretch)))
+  bottoms = figures.column(stretches.map(stretch => bottom(profile, stretch)))
+  lengths = figures.column(stretches.map(stretch => Figure.of_measure(profile.length(stretch))))
+  grades = figures.column(stretches.map(stretch => {
+    Figure.of_grade(profile.score(stretch), profile.length(stretch), cutoff)
+  }))
+
+  wastes = figures.column(stretches.map(stretch => Figure.of_measure(profile.waste(stretch))))
+  scores = figures.column(stretches.map(stretch => Figure.of_score(profile.score(stretch))))
+
+  rows = List<List<Text>>.filled_by(stretches.size, at => {
+    [tops[at], bottoms[at], lengths[at], grades[at], wastes[at], scores[at]]
+  })
+
+  prove every at, stretch in stretches {
+    if is_allowed(samples, limits, stretch) { is_row_of(rows[at], samples, cutoff, stretch) }
+  } by {
+    rules.all_core_is_assayed_and_meets_cutoff(samples, limits, stretch)
+  }
+
+  rows
 }
 
 fn top(profile: Profile, stretch: Stretch) -> Figure {

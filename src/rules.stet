@@ -22,6 +22,12 @@ pub type Metal = i128
 
 pub spec fn sample_length(sample: Sample) -> Int { sample.to.units - sample.from.units }
 
+pub spec fn length_of(core: [Sample]) -> Int { core.sum(sample => sample_length(sample)) }
+
+pub spec fn metal_of(core: [Sample]) -> Int {
+  core.sum(sample => sample_length(sample) * sample.grade.units)
+}
+
 pub spec fn score_of(core: [Sample], cutoff: Measure) -> Int {
   core.sum(sample => sample_length(sample) * (sample.grade.units - cutoff.units))
 }
@@ -110,9 +116,9 @@ pub proof fn all_core_is_assayed_and_meets_cutoff(
 
   spec core = samples[stretch.start..stretch.end]
   spec length = samples[stretch.end - 1].to.units - samples[stretch.start].from.units
-  claim core.sum(sample => sample_length(sample)) == length
-  claim core.sum(sample => sample_length(sample) * sample.grade.units)
-    >= limits.cutoff.units * length
+  claim length_of(core) == length and length > 0
+  claim metal_of(core) >= limits.cutoff.units * length
+  claim metal_of(core) == limits.cutoff.units * length + score_of(core, limits.cutoff)
 
   lengths_add_up(samples, stretch.start, stretch.end)
   score_is_metal_above_cutoff(core, limits.cutoff)
