@@ -1,32 +1,99 @@
 // Finds the parts of a hole where two selections differ.
-import ./rules { Stretch }
+part proofs/differences
+
+import ./rules { Limits, Stretch, is_selection }
+import ./samples { Sample }
 
 // Stretches that overlap each other, directly or through others, and the span that they cover.
 // Either list may be empty.
 pub data Difference { span: Stretch, best: List<Stretch>, greedy: List<Stretch> }
 
-type Method = best | greedy
+pub spec fn are_apart(stretches: [Stretch]) -> Bool {
+  every lower in 0..stretches.size {
+    every upper in 0..lower { stretches[upper].end <= stretches[lower].start }
+  }
+}
 
-// Neither selection may overlap itself. The result is in depth order.
+pub spec fn is_inside(stretch: Stretch, span: Stretch) -> Bool {
+  span.start <= stretch.start and stretch.end <= span.end
+}
+
+// Whether `listed` is all that a selection has in the span, and the rest is wholly outside it.
+pub spec fn is_share(listed: [Stretch], stretches: [Stretch], span: Stretch) -> Bool {
+  listed == stretches.filter(stretch => is_inside(stretch, span)) and every stretch in stretches {
+    is_inside(stretch, span) or stretch.end <= span.start or span.end <= stretch.start
+  }
+}
+
+pub spec fn is_difference(found: Difference, best: [Stretch], greedy: [Stretch]) -> Bool {
+  is_share(found.best, best, found.span)
+    and is_share(found.greedy, greedy, found.span)
+    and found.best != found.greedy
+}
+
 pub fn between(best: [Stretch], greedy: [Stretch]) -> List<Difference> {
-  var all = best.map(stretch => (stretch, Method.best))
-  all.append(greedy.map(stretch => (stretch, Method.greedy)))
-  all.sort_by(((stretch, _)) => stretch.start)
+  proved require are_apart(best) and are_apart(greedy)
+  claim every difference in result { is_difference(difference, best, greedy) }
+  claim every at in 1..result.size { result[at - 1].span.end <= result[at].span.start }
 
-  var groups = List<Difference>()
-  for (stretch, method) in all {
-    if groups.last() is not some(last) or last.span.end <= stretch.start {
-      groups.push(Difference { span: stretch, best: [], greedy: [] })
+  // No disagreement is left out.
+  claim every stretch in best { greedy.has(stretch) or is_listed(stretch, result) }
+  claim every stretch in greedy { best.has(stretch) or is_listed(stretch, result) }
+  claim result.is_empty() == (best == greedy)
+
+  var found = List<Difference>(), next_best = 0, next_greedy = 0
+  spec var reached = 0
+  while next_best < best.size or next_greedy < greedy.size {
+    invariant splits_at(best, next_best, reached) and splits_at(greedy, next_greedy, reached)
+    invariant every difference in found {
+      is_difference(difference, best, greedy) and difference.span.end <= reached
     }
 
-    edit group = groups[groups.size - 1]
-    group.span.end = max(group.span.end, stretch.end)
-    match method {
-      :best => group.best.push(stretch)
-      :greedy => group.greedy.push(stretch)
-    }
+    invariant every at in 1..found.size { found[at - 1].span.end <= found[at].span.start }
+    invariant every at in 0..next_best { greedy.has(best[at]) or is_listed(best[at], found) }
+    invariant every at in 0..next_greedy { best.has(greedy[at]) or is_listed(greedy[at], found) }
+    invariant if found.is_empty() { best[..next_best] == greedy[..next_greedy] }
+
+    group = first_group(best[next_best..], greedy[next_greedy..])
+    proof group_is_share(best, next_best, reached, group.best, group.span)
+    proof group_is_share(greedy, next_greedy, reached, group.greedy, group.span)
+    spec reached = group.span.end
+    next_best += group.best.size
+    next_greedy += group.greedy.size
+    if group.best != group.greedy { found.push(group) }
   }
 
-  groups.retain(group => group.best != group.greedy)
-  groups
+  found
+}
+
+spec fn is_listed(stretch: Stretch, found: [Difference]) -> Bool {
+  any difference in found { is_inside(stretch, difference.span) }
+}
+
+// Gathers the topmost stretch and all that overlap it, whether or not the methods agree on them.
+fn first_group(best: [Stretch], greedy: [Stretch]) -> Difference {
+  proved require are_apart(best) and are_apart(greedy) and best.size + greedy.size > 0
+  claim leads(result.best, best, result.span) and leads(result.greedy, greedy, result.span)
+  claim (result.best.size > 0 and best[0].start == result.span.start)
+    or (result.greedy.size > 0 and greedy[0].start == result.span.start)
+
+  is_best_first = greedy.is_empty() or (not best.is_empty() and best[0].start <= greedy[0].start)
+  var span = if is_best_first { best[0] } else { greedy[0] }
+  var best_count = 0, greedy_count = 0
+  loop {
+    invariant 0 <= best_count <= best.size and 0 <= greedy_count <= greedy.size
+    invariant span.start == if is_best_first { best[0].start } else { greedy[0].start }
+    invariant every at in 0..best_count { best[at].end <= span.end }
+    invariant every at in 0..greedy_count { greedy[at].end <= span.end }
+
+    if best.get(best_count) is some(next) and next.start < span.end {
+      span.end = max(span.end, next.end)
+      best_count += 1
+    } else if greedy.get(greedy_count) is some(next) and next.start < span.end {
+      span.end = max(span.end, next.end)
+      greedy_count += 1
+    } else {
+      return Difference { span, best: best[..best_count], greedy: greedy[..greedy_count] }
+    }
+  }
 }

@@ -20,6 +20,8 @@ pub fn of_hole(name: Str, comparison: Comparison) -> Text {
     text.add("\n{format_table([stretch_headings] + stretch_rows(profile, comparison.best), [])}")
   }
 
+  proof differences.selection_is_apart(profile.samples, profile.limits, comparison.best)
+  proof differences.selection_is_apart(profile.samples, profile.limits, comparison.greedy)
   found = differences.between(comparison.best, comparison.greedy)
   if not found.is_empty() {
     text.add("\n{differences_table(profile, found)}")
