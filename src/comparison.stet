@@ -2,7 +2,7 @@
 // its selection is checked against the limits here.
 import ./old_module { OldModule }
 import ./profile { Profile }
-import ./rules { Limits, Stretch, is_selection, selection_score }
+import ./rules { Limits, Stretch, is_selection, is_unbeaten, selection_score }
 import ./samples { Samples }
 import ./selection
 
@@ -13,6 +13,7 @@ pub type Comparison {
 }
   claim is_selection(@profile.samples, @profile.limits, @best)
   claim is_selection(@profile.samples, @profile.limits, @greedy)
+  claim is_unbeaten(@profile.samples, @profile.limits, @best)
   claim selection_score(@profile.samples, @profile.limits.cutoff, @best)
     >= selection_score(@profile.samples, @profile.limits.cutoff, @greedy)
 
@@ -21,15 +22,6 @@ pub data GreedyBrokeLimits {}
 pub fn Comparison.new(samples: Samples, limits: Limits) -> Comparison {
   claim if succeeds {
     result.profile.samples == samples and result.profile.limits == limits
-  }
-
-  claim if succeeds {
-    every other: List<Stretch> {
-      if is_selection(samples, limits, other) {
-        selection_score(samples, limits.cutoff, other)
-          <= selection_score(samples, limits.cutoff, result.best)
-      }
-    }
   }
 
   greedy = OldModule.grow(samples, limits)

@@ -1,7 +1,7 @@
 // Finds the parts of a hole where two selections differ.
 part proofs/differences
 
-import ./rules { Limits, Stretch, is_selection }
+import ./rules { Limits, Stretch, is_selection, is_unbeaten, selection_score }
 import ./samples { Sample }
 
 // Stretches that overlap each other, directly or through others, and the span that they cover.
@@ -96,4 +96,30 @@ fn first_group(best: [Stretch], greedy: [Stretch]) -> Difference {
       return Difference { span, best: best[..best_count], greedy: greedy[..greedy_count] }
     }
   }
+}
+
+// Otherwise, swapping in the old method's stretches there would improve on the best selection.
+pub proof fn gain_is_never_negative(
+  samples: [Sample],
+  limits: Limits,
+  best: [Stretch],
+  greedy: [Stretch],
+  found: Difference,
+) {
+  require samples.size <= Size.max_items()
+  require is_selection(samples, limits, best) and is_unbeaten(samples, limits, best)
+  require is_selection(samples, limits, greedy) and is_difference(found, best, greedy)
+  claim selection_score(samples, limits.cutoff, found.best)
+    >= selection_score(samples, limits.cutoff, found.greedy)
+
+  spec above = best.filter(stretch => stretch.end <= found.span.start)
+  spec below = best.filter(stretch => found.span.end <= stretch.start)
+  selection_is_apart(samples, limits, best)
+  selection_is_apart(samples, limits, greedy)
+  prove are_apart(above) and are_apart(found.greedy) and are_apart(below)
+  prove is_selection(samples, limits, above + found.greedy + below)
+  selection_is_no_longer(samples, limits, above + found.greedy + below)
+  prove selection_score(samples, limits.cutoff, above + found.greedy + below)
+    <= selection_score(samples, limits.cutoff, best)
+  score_splits(samples, limits, best, found.span)
 }

@@ -30,11 +30,14 @@ spec fn are_digits(text: [u8]) -> Bool {
 pub fn Figure.of_measure(units: Int) -> Figure { Figure { units, scale: places, least_places } }
 
 pub fn Figure.of_score(score: Metal) -> Figure {
+  proved require score >= 0
+
   Figure { units: score, scale: 2 * places, least_places }
 }
 
 // The length-weighted grade of core that has this score and length.
 pub fn Figure.of_grade(score: Metal, length: Int, cutoff: Measure) -> Figure {
+  proved require score >= 0
   spec metal = score + cutoff.units * length
   claim result.scale == 9 and result.units >= cutoff.units
   claim result.units * length <= metal < (result.units + 1_000_000) * length

@@ -23,6 +23,12 @@ pub fn of_hole(name: Str, comparison: Comparison) -> Text {
   proof differences.selection_is_apart(profile.samples, profile.limits, comparison.best)
   proof differences.selection_is_apart(profile.samples, profile.limits, comparison.greedy)
   found = differences.between(comparison.best, comparison.greedy)
+  prove every difference in found { can_show(profile, difference) } by {
+    differences.gain_is_never_negative(
+      profile.samples, profile.limits, comparison.best, comparison.greedy, difference,
+    )
+  }
+
   if not found.is_empty() {
     text.add("\n{differences_table(profile, found)}")
   } else if not comparison.best.is_empty() {
@@ -32,7 +38,13 @@ pub fn of_hole(name: Str, comparison: Comparison) -> Text {
   text
 }
 
+spec fn are_allowed(profile: Profile, stretches: [Stretch]) -> Bool {
+  every stretch in stretches { is_allowed(profile.samples, profile.limits, stretch) }
+}
+
 fn summary(profile: Profile, stretches: [Stretch]) -> Text {
+  proved require are_allowed(profile, stretches)
+
   score = Figure.of_score(profile.total_score(stretches))
   "{stretches.size.with_noun("stretch", "stretches")}, score {score}"
 }
@@ -60,12 +72,9 @@ spec fn is_grade_of(cell: [u8], metal: Int, length: Int, cutoff: Measure) -> Boo
 fn stretch_rows(profile: Profile, stretches: [Stretch]) -> List<List<Text>> {
   spec samples = profile.samples
   spec limits = profile.limits
+  proved require are_allowed(profile, stretches)
   claim result.size == stretches.size
-  claim every at, stretch in stretches {
-    if is_allowed(samples, limits, stretch) {
-      is_row_of(result[at], samples, limits.cutoff, stretch)
-    }
-  }
+  claim every at, stretch in stretches { is_row_of(result[at], samples, limits.cutoff, stretch) }
 
   cutoff = profile.limits.cutoff
   tops = figures.column(stretches.map(stretch => top(profile, stretch)))
@@ -82,9 +91,7 @@ fn stretch_rows(profile: Profile, stretches: [Stretch]) -> List<List<Text>> {
     [tops[at], bottoms[at], lengths[at], grades[at], wastes[at], scores[at]]
   })
 
-  prove every at, stretch in stretches {
-    if is_allowed(samples, limits, stretch) { is_row_of(rows[at], samples, cutoff, stretch) }
-  } by {
+  prove every at, stretch in stretches { is_row_of(rows[at], samples, cutoff, stretch) } by {
     rules.all_core_is_assayed_and_meets_cutoff(samples, limits, stretch)
   }
 
@@ -101,11 +108,17 @@ fn bottom(profile: Profile, stretch: Stretch) -> Figure {
 
 // Each difference has a row for each of its stretches. Its depths and gain are on the first.
 fn differences_table(profile: Profile, found: [Difference]) -> Text {
+  proved require every difference in found { can_show(profile, difference) }
+
   gains = figures.column(found.map(difference => gain(profile, difference)))
   var labels = List<List<Text>>(), stretches = List<Stretch>()
   for at, difference in found {
+    invariant are_allowed(profile, stretches)
+
     depths = "{top(profile, difference.span)} to {bottom(profile, difference.span)}"
     for row, stretch in difference.best + difference.greedy {
+      invariant are_allowed(profile, stretches)
+
       method: Text = if row < difference.best.size { "new" } else { "old" }
       labels.push(if row == 0 { [depths, gains[at], method] } else { ["", "", method] })
       stretches.push(stretch)
@@ -118,8 +131,20 @@ fn differences_table(profile: Profile, found: [Difference]) -> Text {
   format_table(rows, [:left, :right, :left])
 }
 
-// It's never negative, or swapping in the old stretches would improve on the best selection.
+spec fn gain_of(profile: Profile, difference: Difference) -> Int {
+  selection_score(profile.samples, profile.limits.cutoff, difference.best)
+    - selection_score(profile.samples, profile.limits.cutoff, difference.greedy)
+}
+
+spec fn can_show(profile: Profile, difference: Difference) -> Bool {
+  are_allowed(profile, difference.best)
+    and are_allowed(profile, difference.greedy)
+    and gain_of(profile, difference) >= 0
+}
+
 fn gain(profile: Profile, difference: Difference) -> Figure {
+  proved require gain_of(profile, difference) >= 0
+
   Figure.of_score(profile.total_score(difference.best) - profile.total_score(difference.greedy))
 }
 

@@ -87,6 +87,15 @@ pub spec fn selection_score(samples: [Sample], cutoff: Measure, stretches: [Stre
   stretches.sum(stretch => stretch_score(samples, cutoff, stretch))
 }
 
+pub spec fn is_unbeaten(samples: [Sample], limits: Limits, stretches: [Stretch]) -> Bool {
+  every other: List<Stretch> {
+    if is_selection(samples, limits, other) {
+      selection_score(samples, limits.cutoff, other)
+        <= selection_score(samples, limits.cutoff, stretches)
+    }
+  }
+}
+
 // What a geologist would check from the reported depths, without knowing the rules above.
 
 pub proof fn no_depth_is_reported_twice(

@@ -45,3 +45,26 @@ pub proof fn selection_is_apart(samples: [Sample], limits: Limits, stretches: [S
     selection_is_apart(samples, limits, stretches[..stretches.size - 1])
   }
 }
+
+proof fn score_splits(samples: [Sample], limits: Limits, stretches: [Stretch], span: Stretch) {
+  require every stretch in stretches {
+    is_inside(stretch, span) or stretch.end <= span.start or span.end <= stretch.start
+  }
+
+  spec cutoff = limits.cutoff
+  claim selection_score(samples, cutoff, stretches)
+    == selection_score(samples, cutoff, stretches.filter(stretch => stretch.end <= span.start))
+      + selection_score(samples, cutoff, stretches.filter(stretch => is_inside(stretch, span)))
+      + selection_score(samples, cutoff, stretches.filter(stretch => span.end <= stretch.start))
+}
+
+// So any selection fits in a List, and is among those that is_unbeaten covers.
+proof fn selection_is_no_longer(samples: [Sample], limits: Limits, stretches: [Stretch]) {
+  require is_selection(samples, limits, stretches)
+  claim if stretches.last() is some(last) { stretches.size <= last.end <= samples.size }
+  decreases stretches.size
+
+  if stretches.size > 1 {
+    selection_is_no_longer(samples, limits, stretches[..stretches.size - 1])
+  }
+}
