@@ -11,6 +11,8 @@ import ./samples { Measure, Sample }
 const stretch_headings: List<Text> = ["From", "To", "Length", "Grade", "Waste", "Score"]
 
 pub fn of_hole(name: Str, comparison: Comparison) -> Text {
+  claim name.is_empty() or result.starts_with("Hole {printf.replace_control_chars(name)}\n")
+
   profile = comparison.profile
   var text = if name.is_empty() { "" } else { "Hole {printf.replace_control_chars(name)}\n" }
   text.add("New method: {summary(profile, comparison.best)}\n")
@@ -44,8 +46,13 @@ spec fn are_allowed(profile: Profile, stretches: [Stretch]) -> Bool {
 
 fn summary(profile: Profile, stretches: [Stretch]) -> Text {
   proved require are_allowed(profile, stretches)
+  claim any score: Text {
+    result == "{stretches.size.with_noun("stretch", "stretches")}, score {score}"
+      and number_in(score.bytes, 18)
+        == selection_score(profile.samples, profile.limits.cutoff, stretches)
+  }
 
-  score = Figure.of_score(profile.total_score(stretches))
+  score = Figure.of_score(profile.total_score(stretches)).text()
   "{stretches.size.with_noun("stretch", "stretches")}, score {score}"
 }
 
@@ -106,29 +113,72 @@ fn bottom(profile: Profile, stretch: Stretch) -> Figure {
   Figure.of_measure(profile.samples[stretch.end - 1].to.units)
 }
 
-// Each difference has a row for each of its stretches. Its depths and gain are on the first.
 fn differences_table(profile: Profile, found: [Difference]) -> Text {
   proved require every difference in found { can_show(profile, difference) }
+
+  var headings: List<Text> = ["Where they differ", "Gain", "Method"]
+  headings.extend(stretch_headings)
+  format_table([headings] + difference_rows(profile, found), [:left, :right, :left])
+}
+
+spec fn rows_for(found: [Difference]) -> Int {
+  found.sum(difference => difference.best.size + difference.greedy.size)
+}
+
+// Each difference has a row for each of its stretches, the new method's first.
+fn difference_rows(profile: Profile, found: [Difference]) -> List<List<Text>> {
+  proved require every difference in found { can_show(profile, difference) }
+  claim result.size == rows_for(found)
+  claim every at, difference in found {
+    every row, stretch in difference.best + difference.greedy {
+      cells = result[rows_for(found[..at]) + row]
+      cells.size >= 3
+        and is_label_of(cells[..3], profile, difference, row)
+        and is_row_of(cells[3..], profile.samples, profile.limits.cutoff, stretch)
+    }
+  }
 
   gains = figures.column(found.map(difference => gain(profile, difference)))
   var labels = List<List<Text>>(), stretches = List<Stretch>()
   for at, difference in found {
     invariant are_allowed(profile, stretches)
-
-    depths = "{top(profile, difference.span)} to {bottom(profile, difference.span)}"
-    for row, stretch in difference.best + difference.greedy {
-      invariant are_allowed(profile, stretches)
-
-      method: Text = if row < difference.best.size { "new" } else { "old" }
-      labels.push(if row == 0 { [depths, gains[at], method] } else { ["", "", method] })
-      stretches.push(stretch)
+    invariant labels.size == stretches.size and stretches.size == rows_for(found[..at])
+    invariant every done in 0..at {
+      every row, stretch in found[done].best + found[done].greedy {
+        index = rows_for(found[..done]) + row
+        0 <= index < labels.size
+          and stretches[index] == stretch
+          and is_label_of(labels[index], profile, found[done], row)
+      }
     }
+
+    labels.append(labels_of(profile, difference, gains[at]))
+    stretches.append(difference.best + difference.greedy)
   }
 
-  var rows: List<List<Text>> = [["Where they differ", "Gain", "Method"]]
-  rows[0].extend(stretch_headings)
-  for row, cells in stretch_rows(profile, stretches) { rows.push(labels[row] + cells) }
-  format_table(rows, [:left, :right, :left])
+  cells = stretch_rows(profile, stretches)
+  List.filled_by(cells.size, row => labels[row] + cells[row])
+}
+
+// A difference's depths and gain are on its first row.
+spec fn is_label_of(cells: [Text], profile: Profile, difference: Difference, row: Int) -> Bool {
+  cells.size == 3
+    and cells[2] == (if row < difference.best.size { "new" } else { "old" })
+    and if row == 0 {
+      number_in(cells[1].bytes, 18) == gain_of(profile, difference)
+    }
+}
+
+fn labels_of(profile: Profile, difference: Difference, gain_text: Str) -> List<List<Text>> {
+  proved require number_in(gain_text.bytes, 18) == gain_of(profile, difference)
+  claim result.size == difference.best.size + difference.greedy.size
+  claim every row, cells in result { is_label_of(cells, profile, difference, row) }
+
+  (from, to) = (top(profile, difference.span).text(), bottom(profile, difference.span).text())
+  List.filled_by(difference.best.size + difference.greedy.size, row => {
+    method: Text = if row < difference.best.size { "new" } else { "old" }
+    if row == 0 { ["{from} to {to}", gain_text, method] } else { ["", "", method] }
+  })
 }
 
 spec fn gain_of(profile: Profile, difference: Difference) -> Int {
@@ -144,6 +194,7 @@ spec fn can_show(profile: Profile, difference: Difference) -> Bool {
 
 fn gain(profile: Profile, difference: Difference) -> Figure {
   proved require gain_of(profile, difference) >= 0
+  claim result.scale == 18 and result.units == gain_of(profile, difference)
 
   Figure.of_score(profile.total_score(difference.best) - profile.total_score(difference.greedy))
 }
