@@ -8,7 +8,7 @@ import ./old_module { BadTable, Note }
 import ./report
 import ./rules { Limits }
 import ./sample_table { SampleTable }
-import ./samples { Measure }
+import ./samples { Hole, Measure }
 
 // Selects the stretches of each drillhole with the most metal above a cutoff, and shows where the
 // old greedy method differs. TABLE is a CSV file with the columns from, to, grade and perhaps hole.
@@ -45,21 +45,53 @@ fn note_line(note: Note) -> Text {
   "best-intervals: line {note.line}: {printf.replace_control_chars(note.message)}\n"
 }
 
+spec fn are_printed(notes: [Note]) -> Bool {
+  notes.is_empty() or Stderr.write(notes.map(note_line).join("")) returned :done
+}
+
 // Log.line would ignore a write that failed, and rows would then be dropped without a word.
 fn print_notes(notes: [Note]) {
+  claim succeeds == are_printed(notes)
+
   if notes.is_empty() { return }
   if Stderr.write(notes.map(note_line).join("")) is not :done { fail NotesLost {} }
+}
+
+fn report_holes(holes: [Hole], limits: Limits) -> Text {
+  // Each hole is reported once and in order, under its own name and from its own samples.
+  claim before report.of_hole(name, comparison) {
+    holes.get(report.of_hole.calls.size) is some(hole)
+      and name == hole.name
+      and comparison.profile.samples == hole.samples
+      and comparison.profile.limits == limits
+  }
+
+  claim if succeeds and not holes.is_empty() {
+    report.of_hole.calls.size == holes.size
+      and result == report.of_hole.calls.map(call => call.result else "").join("\n")
+  }
+
+  if holes.is_empty() { return "The table has no samples.\n" }
+  holes.map(hole => report.of_hole(hole.name, Comparison(hole.samples, limits))).join("\n")
 }
 
 // Makes the whole report before any is printed, so that a failure can't leave a part of one.
 fn make_report(options: Options) -> Text {
   cleaned = SampleTable.read(io.read_text(options.table.path()), options.grade)
   print_notes(cleaned.notes)
-  if cleaned.holes.is_empty() { return "The table has no samples.\n" }
-
-  limits = options.limits()
-  cleaned.holes.map(hole => report.of_hole(hole.name, Comparison(hole.samples, limits))).join("\n")
+  report_holes(cleaned.holes, options.limits())
 }
+
+// What's printed is the report of all the cleaned holes, and only once all the notes are out.
+claim before io.write_stdout(text) {
+  any SampleTable.read(_, _) returned cleaned {
+    are_printed(cleaned.notes) and any report_holes(holes, _) returned whole {
+      holes == cleaned.holes and text == whole.bytes
+    }
+  }
+}
+
+claim never uses Stdout except [io.write_stdout, cli.read, cli.report]
 
 fn main() -> u8 {
   options = cli.read<Options>("best-intervals") catch e { return cli.report(e) }

@@ -5,12 +5,35 @@ import ./samples { Hole, Measure, Number, Sample, Samples }
 pub data SampleTable { holes: List<Hole>, notes: List<Note> }
 
 pub fn SampleTable.read(text: Str, grade_heading: Str) -> SampleTable {
+  // No note, hole or row that the old module returns is lost, changed or moved to another hole.
+  claim if succeeds {
+    any OldModule.clean(given, heading) returned answer {
+      given == text
+        and heading == grade_heading
+        and result.notes == answer.notes
+        and result.holes.size == answer.holes.size
+        and every at, hole in answer.holes {
+          result.holes[at].name == hole.name and are_read_from(result.holes[at].samples, hole.rows)
+        }
+    }
+  }
+
   cleaned = OldModule.clean(text, grade_heading)
   holes = cleaned.holes.map(hole => Hole { name: hole.name, samples: read_samples(hole.rows) })
   SampleTable { holes, notes: cleaned.notes }
 }
 
+spec fn are_read_from(samples: [Sample], rows: [Row]) -> Bool {
+  samples.size == rows.size and every at, row in rows {
+    Number.read(row.top) == samples[at].from
+      and Number.read(row.bottom) == samples[at].to
+      and Number.read(row.grade) == samples[at].grade
+  }
+}
+
 fn read_samples(rows: [Row]) -> Samples {
+  claim if succeeds { are_read_from(result, rows) }
+
   Samples.of(rows.map(read_sample)) else panic("cleaning sorts the samples and refuses overlaps")
 }
 
