@@ -24,6 +24,15 @@ pub fn Comparison.new(samples: Samples, limits: Limits) -> Comparison {
     result.profile.samples == samples and result.profile.limits == limits
   }
 
+  // The old module's selection is shown as it was made, and is refused only if it breaks the
+  // limits.
+  claim any OldModule.grow(given_samples, given_limits) returned grown {
+    given_samples == samples
+      and given_limits == limits
+      and succeeds == is_selection(samples, limits, grown)
+      and if succeeds { result.greedy == grown }
+  }
+
   greedy = OldModule.grow(samples, limits)
   profile = Profile(samples, limits)
   if not profile.allows_all(greedy) { fail GreedyBrokeLimits {} }
