@@ -165,8 +165,17 @@ spec fn is_label_of(cells: [Text], profile: Profile, difference: Difference, row
   cells.size == 3
     and cells[2] == (if row < difference.best.size { "new" } else { "old" })
     and if row == 0 {
-      number_in(cells[1].bytes, 18) == gain_of(profile, difference)
+      are_depths_of(cells[0], profile.samples, difference.span)
+        and number_in(cells[1].bytes, 18) == gain_of(profile, difference)
     }
+}
+
+spec fn are_depths_of(cell: Text, samples: [Sample], span: Stretch) -> Bool {
+  span.end <= samples.size and any from: Text, to: Text {
+    cell == "{from} to {to}"
+      and number_in(from.bytes, 9) == samples[span.start].from.units
+      and number_in(to.bytes, 9) == samples[span.end - 1].to.units
+  }
 }
 
 fn labels_of(profile: Profile, difference: Difference, gain_text: Str) -> List<List<Text>> {
