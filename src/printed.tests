@@ -6,7 +6,7 @@ import ./samples { Number, Sample }
 
 const stretch_headings = "From To Length Grade Waste Score"
 
-// The cutoff has at most two places, and the hole is small enough to search.
+// The hole has to be small enough to search.
 pub fn expect_report(text: Str, name: Str, samples: [Sample], limits: Limits) {
   lines = text.lines().filter(line => not line.is_empty()).map(without_padding)
 
@@ -57,6 +57,12 @@ fn exact(units: i128, places: decimal.Places = 9) -> Text {
   decimal.text(units, places).without_trailing_zeros()
 }
 
+fn rounded_down(grade_units: i128, cutoff: Number) -> Text {
+  cutoff_places = (exact(cutoff.units).cut('.').1 else "").size
+  places = (cutoff_places + 1).clamp(3, 9)
+  exact(grade_units / Int.pow(10, 9 - places), places)
+}
+
 fn total(samples: [Sample], limits: Limits, stretches: [Stretch]) -> i128 {
   stretches.sum(stretch => model.score(samples[stretch.start..stretch.end], limits))
 }
@@ -72,7 +78,7 @@ fn row(samples: [Sample], limits: Limits, stretch: Stretch) -> Text {
     exact(core[0].from.units),
     exact(core[core.size - 1].to.units),
     exact(model.length(core)),
-    exact(model.metal(core) / model.length(core) / 1_000_000, 3),
+    rounded_down(model.metal(core) / model.length(core), limits.cutoff),
     exact(model.waste(core, limits)),
     exact(model.score(core, limits), 18),
   ].join(" ")

@@ -1,7 +1,8 @@
+import random
 import ./model { Piece, SmallLimits, hole_of, hole_with }
 import ./printed
 import ./rules { Limits }
-import ./samples { Number }
+import ./samples { Measure, Number, Sample }
 
 fn report(name: Str, grades: Str, limits: Limits) -> Text {
   of_hole(name, Comparison(hole_with(grades), limits))
@@ -85,4 +86,29 @@ test "the whole report is as the model says, for every hole of five samples" {
   for samples in model.holes_of_five() {
     printed.expect_report(of_hole("A", Comparison(samples, limits)), "A", samples, limits)
   }
+}
+
+// From the finest number to the largest, with all the counts of places between them.
+fn wide_measure(edit rng: random.Rng) -> Measure {
+  step = Int.pow(10, rng.below(19))
+  largest = 1_000_000_000_000_000_000
+  units = min(rng.below(10) * step, largest)
+  Number.units(if rng.chance(0.3) { largest - units } else { units })
+}
+
+test "the whole report is exact for numbers of any size" (seed: u64) {
+  var rng = random.new(seed)
+  depths = Set.of(List.filled_by(8, _ => wide_measure(edit rng))).keys().sorted()
+  samples = List.filled_by(depths.size - 1, at => {
+    Sample { from: depths[at], to: depths[at + 1], grade: wide_measure(edit rng) }
+  })
+
+  limits = Limits {
+    cutoff: wide_measure(edit rng),
+    min_length: wide_measure(edit rng),
+    max_waste: if rng.chance(0.5) { wide_measure(edit rng) } else { none },
+    max_waste_run: if rng.chance(0.5) { wide_measure(edit rng) } else { none },
+  }
+
+  printed.expect_report(of_hole("A", Comparison(samples, limits)), "A", samples, limits)
 }
