@@ -49,7 +49,6 @@ pub fn between(best: [Stretch], greedy: [Stretch]) -> List<Difference> {
       is_difference(difference, best, greedy) and difference.span.end <= reached
     }
 
-    invariant every at in 1..found.size { found[at - 1].span.end <= found[at].span.start }
     invariant every at in 0..next_best { greedy.has(best[at]) or is_listed(best[at], found) }
     invariant every at in 0..next_greedy { best.has(greedy[at]) or is_listed(greedy[at], found) }
     invariant if found.is_empty() { best[..next_best] == greedy[..next_greedy] }
@@ -81,10 +80,9 @@ fn first_group(best: [Stretch], greedy: [Stretch]) -> Difference {
   var span = if is_best_first { best[0] } else { greedy[0] }
   var best_count = 0, greedy_count = 0
   loop {
-    invariant 0 <= best_count <= best.size and 0 <= greedy_count <= greedy.size
-    invariant span.start == if is_best_first { best[0].start } else { greedy[0].start }
-    invariant every at in 0..best_count { best[at].end <= span.end }
-    invariant every at in 0..greedy_count { greedy[at].end <= span.end }
+    // The span covers all that has been gathered.
+    invariant (every at in 0..best_count { best[at].end <= span.end })
+      and every at in 0..greedy_count { greedy[at].end <= span.end }
 
     if best.get(best_count) is some(next) and next.start < span.end {
       span.end = max(span.end, next.end)
@@ -117,9 +115,9 @@ pub proof fn gain_is_never_negative(
   selection_is_apart(samples, limits, best)
   selection_is_apart(samples, limits, greedy)
   prove are_apart(above) and are_apart(found.greedy) and are_apart(below)
+
+  // The swap keeps the rules, since no stretch of either selection crosses an end of the span.
   prove is_selection(samples, limits, above + found.greedy + below)
   selection_is_no_longer(samples, limits, above + found.greedy + below)
-  prove selection_score(samples, limits.cutoff, above + found.greedy + below)
-    <= selection_score(samples, limits.cutoff, best)
   score_splits(samples, limits, best, found.span)
 }

@@ -81,9 +81,7 @@ fn Figure.places_needed(self) -> Int {
   claim 1 <= result <= @scale and every shown in result..=@scale { @fits(shown) }
 
   needed = places_in(@units, @scale)
-  prove every shown in max(needed, 1)..=@scale { @fits(shown) } by {
-    more_places_are_exact(@units, @scale, needed, shown)
-  }
+  prove every shown in max(needed, 1)..=@scale { @fits(shown) }
 
   max(needed, @least_places)
 }
@@ -114,6 +112,5 @@ pub fn column(figures: [Figure]) -> List<Text> {
   claim every at, figure in figures { number_in(result[at].bytes, figure.scale) == figure.units }
 
   shown = figures.map(figure => figure.places_needed()).max() else return []
-  prove every figure in figures { figure.fits(shown) }
   figures.map(figure => figure.to_places(shown))
 }

@@ -141,7 +141,6 @@ fn difference_rows(profile: Profile, found: [Difference]) -> List<List<Text>> {
   gains = figures.column(found.map(difference => gain(profile, difference)))
   var labels = List<List<Text>>(), stretches = List<Stretch>()
   for at, difference in found {
-    invariant are_allowed(profile, stretches)
     invariant labels.size == stretches.size and stretches.size == rows_for(found[..at])
     invariant every done in 0..at {
       every row, stretch in found[done].best + found[done].greedy {

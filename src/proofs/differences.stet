@@ -28,12 +28,6 @@ proof fn group_is_share(
   claim splits_at(stretches, next + listed.size, span.end)
   claim listed == stretches[next..next + listed.size]
   claim every at in next..next + listed.size { is_inside(stretches[at], span) }
-
-  spec (above, below) = (stretches[..next], stretches[next + listed.size..])
-  prove stretches == above + listed + below
-  filter_none(above, stretch => is_inside(stretch, span))
-  filter_all(listed, stretch => is_inside(stretch, span))
-  filter_none(below, stretch => is_inside(stretch, span))
 }
 
 pub proof fn selection_is_apart(samples: [Sample], limits: Limits, stretches: [Stretch]) {

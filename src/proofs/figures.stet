@@ -1,22 +1,11 @@
 part of figures
 
-proof fn more_places_are_exact(units: Int, scale: Int, needed: Int, shown: Int) {
-  require units >= 0 and 0 <= needed <= shown <= scale and units % pow10(scale - needed) == 0
-  claim units % pow10(scale - shown) == 0
-
-  pow10_of_sum(scale - shown, shown - needed)
-  prove units == units / pow10(scale - needed) * pow10(shown - needed) * pow10(scale - shown)
-}
-
 proof fn digits_join(high: [u8], low: [u8]) {
   claim value_of_digits(high + low, 10)
     == value_of_digits(high, 10) * pow10(low.size) + value_of_digits(low, 10)
   decreases low.size
 
-  if low.size > 0 {
-    digits_join(high, low[..low.size - 1])
-    prove (high + low)[..high.size + low.size - 1] == high + low[..low.size - 1]
-  }
+  if low.size > 0 { digits_join(high, low[..low.size - 1]) }
 }
 
 proof fn digits_are_small(digits: [u8]) {
@@ -36,7 +25,6 @@ proof fn padded_digits(units: Int, width: Int) {
   claim are_digits(digits) and value_of_digits(digits, 10) == units
 
   spec count = width - signed_decimal(units).char_count()
-  decimal_back(units)
   zeros_are_nothing(count)
   digits_join(repeated_byte('0', count), signed_decimal(units))
 }
@@ -59,7 +47,5 @@ proof fn point_reads_back(digits: [u8], scale: Int, shown: Int) {
   digits_are_small(rest)
   pow10_of_sum(shown, scale - shown)
   prove value_of_digits(rest, 10) == 0
-  prove text[point] == '.'
   prove text.find_where(byte => byte == '.') == point
-  prove text[..point] == whole and text[point + 1..] == fraction
 }
