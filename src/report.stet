@@ -13,14 +13,23 @@ const stretch_headings: List<Text> = ["From", "To", "Length", "Grade", "Waste", 
 pub fn of_hole(name: Str, comparison: Comparison) -> Text {
   claim name.is_empty() or result.starts_with("Hole {printf.replace_control_chars(name)}\n")
 
+  // The first table is of the whole best selection, and the second is of all the differences.
+  claim comparison.best.is_empty() or any stretches_table(_, shown) returned laid_out {
+    shown == comparison.best and result.contains(laid_out)
+  }
+
+  claim comparison.best == comparison.greedy or any differences_table(_, shown) returned laid_out {
+    differences.between(comparison.best, comparison.greedy) returned shown
+      and result.ends_with(laid_out)
+  }
+
   profile = comparison.profile
   var text = if name.is_empty() { "" } else { "Hole {printf.replace_control_chars(name)}\n" }
   text.add("New method: {summary(profile, comparison.best)}\n")
   text.add("Old method: {summary(profile, comparison.greedy)}\n")
 
-  if not comparison.best.is_empty() {
-    text.add("\n{format_table([stretch_headings] + stretch_rows(profile, comparison.best), [])}")
-  }
+  spec table_start = text.size + 1
+  if not comparison.best.is_empty() { text.add("\n{stretches_table(profile, comparison.best)}") }
 
   proof differences.selection_is_apart(profile.samples, profile.limits, comparison.best)
   proof differences.selection_is_apart(profile.samples, profile.limits, comparison.greedy)
@@ -35,6 +44,11 @@ pub fn of_hole(name: Str, comparison: Comparison) -> Text {
     text.add("\n{differences_table(profile, found)}")
   } else if not comparison.best.is_empty() {
     text.add("\nThe methods agree.\n")
+  }
+
+  // This says where the first table is, since the prover can't search the text for it.
+  prove every stretches_table(_, _) returned laid_out {
+    appears_at(text.bytes, laid_out.bytes, table_start)
   }
 
   text
@@ -54,6 +68,12 @@ fn summary(profile: Profile, stretches: [Stretch]) -> Text {
 
   score = Figure.of_score(profile.total_score(stretches)).text()
   "{stretches.size.with_noun("stretch", "stretches")}, score {score}"
+}
+
+fn stretches_table(profile: Profile, stretches: [Stretch]) -> Text {
+  proved require are_allowed(profile, stretches)
+
+  format_table([stretch_headings] + stretch_rows(profile, stretches), [])
 }
 
 // Whether these cells, below stretch_headings, say what a reader would work out from the samples.

@@ -79,10 +79,23 @@ def check_stretches(stretches, rows):
 
 def check_veined_hole():
     rows = veined_rows(random.Random(1), SAMPLE_COUNT)
-    new_score, old_score, stretches = run(rows, *LIMITS)
+    lines = run_command("from,to,grade", rows, LIMITS).stdout.splitlines()
+    new_score, old_score, stretches = read_report(lines)
     check_stretches(stretches, rows)
     assert len(stretches) > 1000
     assert new_score == sum(stretch[-1] for stretch in stretches) > old_score
+
+    # The differences account for all of the gain, and their rows are checked like the others.
+    differences = [line.split() for line in lines[len(stretches) + 6 :]]
+    gains = [Fraction(cells[3]) for cells in differences if cells[1] == "to"]
+    assert len(gains) > 1000 and min(gains) >= 0 and sum(gains) == new_score - old_score
+    new, old = (
+        [[Fraction(cell) for cell in cells[-6:]] for cells in differences if cells[-7] == method]
+        for method in ["new", "old"]
+    )
+    check_stretches(old, rows)
+    assert set(map(tuple, new)) <= set(map(tuple, stretches))
+    assert sum(row[-1] for row in new) - sum(row[-1] for row in old) == sum(gains)
 
 
 def check_many_holes():
