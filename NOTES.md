@@ -9,6 +9,9 @@
   waste in a stretch, and the length of one unbroken run of it.
 - **May two stretches touch?** They may, since they don't overlap. Each keeps the limits by itself,
   so waste at the foot of one and the head of the next counts as two runs.
+- **Should a number that's never used be refused for its size?** The limits on numbers below are
+  only applied to the samples that are kept. So a repeat with a grade of `1e99`, or a row with no
+  assay and a depth of ten places, is left out with its note, and the table is accepted.
 
 ## Rules that must always hold
 1. No piece of core is reported twice: stretches never overlap.

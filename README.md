@@ -41,7 +41,8 @@ grade exceeds the cutoff. Lengths and grades are in the table's own units.
 The table is UTF-8 CSV with the columns `from`, `to` and the grade, and `hole` if it has several
 holes. Rows may be in any order. Each row that cleaning changes or leaves out is noted on standard
 error, and NOTES.md has the rules. The exit code is 1 for a mistake in the table, 2 for a wrong
-option or an unreadable file, and 3 if output was lost or the old selection broke the limits.
+option or an unreadable file, and 3 if the notes or the report couldn't be written, or the old
+selection broke the limits.
 
 ## What's proved
 For any cleaned samples and any limits, the stretches that are selected:
@@ -49,16 +50,39 @@ For any cleaned samples and any limits, the stretches that are selected:
 - each meet the cutoff when recomputed exactly, and keep the minimum length and both waste limits
 - score at least as much as every other selection that keeps those rules, and so as the old one.
 
-It's also proved that each score and waste length is the exact sum over the stretch's samples, and
-that the arithmetic that rounds a grade neither overstates it nor takes it below the cutoff. The
-rules are stated in src/rules.stet. The proofs cover runs that finish.
+In the report, reading the digits as they're written:
+- A stretch's depths, length, waste and score are exactly those of its samples, and each method's
+  total is the sum of its scores.
+- A grade is never above the true one or below the cutoff, and is within 0.001 of the true one.
+- Every stretch that only one method chose is in a difference, and the methods disagree in each
+  difference. It lists all of their stretches between its depths, under the right method.
+- A difference's gain is the new score there minus the old, and is never negative.
+
+From the cleaning to the output:
+- The samples are exactly the rows that the cleaning returned, each in its own hole.
+- A report is printed only after every note that the cleaning returned has been written.
+- It has every hole that the cleaning returned, once and in order, under its own name and from its
+  own samples.
+
+The rules for a stretch are stated in src/rules.stet, and those for a row in src/report.stet. The
+proofs cover runs that finish. They start at what the Python returns and at the limits, once those
+are read from the options. They stop at the text of each cell: putting the cells under headings and
+in columns, labeling the totals and wording a note are only tested.
 
 ## What's checked on every run
 Nothing is proved about the Python. Its samples are checked to be in range, in order and free of
-overlaps, and its selection is checked against the rules above.
+overlaps, and its selection is checked against the rules above. It's proved that this refuses a
+selection only if it breaks them.
 
 ## What's only tested
-The cleaning, the options, the choice among selections with equal scores, finding the differences
-and printing the report, and that the program doesn't crash. The selection is also compared with a
-search of every possibility on small holes. On a hole of 100,000 samples, which takes about two
-seconds, the printed stretches are recomputed from the table with exact fractions.
+- The cleaning, including that it notes each row that it drops or changes, and keeps each row in its
+  hole. Every no-assay code and heading in NOTES.md is tried.
+- Which stretches the old method chooses. It's compared with a plain model.
+- The options, the exit codes, and the choice among selections with equal scores.
+- The report's layout, how many places it shows, and that a difference is no wider than it has to be.
+- That the program finishes and doesn't crash, with numbers from the finest to the largest.
+
+Drawn tables of several untidy holes go through the whole command. Every word of their reports and
+notes is compared with a plain model, which searches every possible selection. The built program is
+run on a hole of 100,000 samples, which takes about two seconds, and on 2,000 holes with some 6,000
+notes. The stretches that it prints are recomputed from the table with exact fractions.
