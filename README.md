@@ -41,8 +41,8 @@ grade exceeds the cutoff. Lengths and grades are in the table's own units.
 The table is UTF-8 CSV with the columns `from`, `to` and the grade, and `hole` if it has several
 holes. Rows may be in any order. Each row that cleaning changes or leaves out is noted on standard
 error, and NOTES.md has the rules. The exit code is 1 for a mistake in the table, 2 for a wrong
-option or an unreadable file, and 3 if the notes or the report couldn't be written, or the old
-selection broke the limits.
+option or an unreadable file, and 3 if the notes or the report couldn't be written, or the
+old selection broke the limits.
 
 ## What's proved
 For any cleaned samples and any limits, the stretches that are selected:
@@ -67,7 +67,7 @@ From the cleaning to the output:
 The rules for a stretch are stated in src/rules.stet, and those for a row in src/report.stet. The
 proofs cover runs that finish. They start at what the Python returns and at the limits, once those
 are read from the options. They stop at the text of each cell: putting the cells under headings and
-in columns, labeling the totals and wording a note are only tested.
+in columns, putting each total beside its method's name, and wording a note are only tested.
 
 ## What's checked on every run
 Nothing is proved about the Python. Its samples are checked to be in range, in order and free of
@@ -79,7 +79,7 @@ selection only if it breaks them.
   hole. Every no-assay code and heading in NOTES.md is tried.
 - Which stretches the old method chooses. It's compared with a plain model.
 - The options, the exit codes, and the choice among selections with equal scores.
-- The report's layout, how many places it shows, and that a difference is no wider than it has to be.
+- The report's layout, how many places it shows, and that a difference is no wider than it needs.
 - That the program finishes and doesn't crash, with numbers from the finest to the largest.
 
 Drawn tables of several untidy holes go through the whole command. Every word of their reports and

@@ -54,7 +54,11 @@ pub fn between(best: [Stretch], greedy: [Stretch]) -> List<Difference> {
     invariant if found.is_empty() { best[..next_best] == greedy[..next_greedy] }
 
     group = first_group(best[next_best..], greedy[next_greedy..])
+
+    // What came before is above the group and the rest is below, so it has all that's in its span.
     proof group_is_share(best, next_best, reached, group.best, group.span)
+
+    // The same goes for the old method's stretches.
     proof group_is_share(greedy, next_greedy, reached, group.greedy, group.span)
     spec reached = group.span.end
     next_best += group.best.size

@@ -72,7 +72,11 @@ fn report_holes(holes: [Hole], limits: Limits) -> Text {
   }
 
   if holes.is_empty() { return "The table has no samples.\n" }
-  holes.map(hole => report.of_hole(hole.name, Comparison(hole.samples, limits))).join("\n")
+  reports = holes.map(hole => report.of_hole(hole.name, Comparison(hole.samples, limits)))
+
+  // Without this step, the proof needs the longer search.
+  prove reports == report.of_hole.calls.map(call => call.result else "")
+  reports.join("\n")
 }
 
 // Makes the whole report before any is printed, so that a failure can't leave a part of one.

@@ -15,7 +15,7 @@ from drillhole.cleaning import Sample, TableError, clean
 
 HEADER = "from,to,grade\n"
 
-# These are copied from NOTES.md, and not imported, so that a change to the module's own lists fails.
+# These are copied from NOTES.md, and not imported, so that a change to the module's lists fails.
 NO_ASSAY_CODES = ["", "-", "NA", "N/A", "NaN", "NULL", "NS", "NR", "IS", "LC", "LNR"]
 HOLE_HEADINGS = ["hole", "hole_id", "hole_name", "drillhole", "dhid", "bhid"]
 FROM_HEADINGS = ["from", "depth_from", "from_m"]
