@@ -84,6 +84,19 @@ test "a hole is reported even if its grades are all 0, or it has no assays" with
     }
 }
 
+test "a row that's lost between two ditto marks has a note" with scenarios {
+  table = """
+    from,to,grade,rock
+    0,1,2,granite
+    1,2,3,"
+    2,3,50,"
+    3,4,2,schist
+    """
+  outcome = run_on(table, "--cutoff 1")
+  expect outcome.stderr == "best-intervals: line 3: a quoted cell joins lines 3 to 4 into one row\n"
+  expect outcome.exit_code == 0 and outcome.stdout.starts_with("New method: 2 stretches,")
+}
+
 test "every note is printed, however many there are" with scenarios {
   count = 300
   outcome = run_on("from,to,grade\n{",,1\n".repeat(count)}", "--cutoff 1")
