@@ -1,6 +1,7 @@
 #!/usr/bin/env python3
 """Tests the old module's cleaning by itself."""
 
+import re
 import sys
 import unittest
 from decimal import Decimal
@@ -24,6 +25,15 @@ TO_HEADINGS = ["to", "depth_to", "to_m"]
 
 def sample(line, top, bottom, grade):
     return Sample(line, Decimal(top), Decimal(bottom), Decimal(grade))
+
+
+def lines_named_in(notes):
+    """A note is about its own line, and about any range of lines that it names."""
+    lines = {note.line for note in notes}
+    for note in notes:
+        for first, last in re.findall(r"lines (\d+) to (\d+)", note.message):
+            lines.update(range(int(first), int(last) + 1))
+    return lines
 
 
 class Cleaning(unittest.TestCase):
@@ -103,6 +113,29 @@ class Cleaning(unittest.TestCase):
             for line, (depths, grade) in enumerate(rows, start=2):
                 if all(note.line != line for note in notes):
                     self.assertIn(sample(line, *depths, grade), holes[""])
+
+    def test_no_remark_can_drop_or_change_a_row_without_a_word(self):
+        """Each line is a row to whoever typed it, whatever CSV makes of the quotes in it."""
+        header = ["hole", "from", "to", "grade"]
+        rows = [["A", "0", "1", "2"], ["B", "1", "2", "3"], ["A", "2", "3", "4"]]
+        harmless = ["", '""', '"a,b"', '6"']
+        choices = product(harmless + ['"', ' "', '"6', '"""'], repeat=4)
+        for remarks, column, ending in product(choices, [0, 1, 3, 4], ["\n", "\r\n", "\r"]):
+            text = "".join(
+                ",".join([*cells[:column], remark, *cells[column:]]) + ending
+                for cells, remark in zip([header, *rows], remarks)
+            )
+            is_harmless = all(remark in harmless for remark in remarks)
+            try:
+                holes, notes = clean(text)
+            except TableError:
+                self.assertFalse(is_harmless, text)
+                continue
+
+            self.assertFalse(is_harmless and notes, text)
+            for line, (name, *numbers) in enumerate(rows, start=2):
+                if line not in lines_named_in(notes):
+                    self.assertIn(sample(line, *numbers), holes.get(name, []), text)
 
     def test_a_row_is_numbered_by_the_line_it_starts_on(self):
         holes, _ = clean('from,to,grade,remark\n0,1,2,"two\nlines"\n1,2,3,\n')
