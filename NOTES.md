@@ -35,6 +35,8 @@ Cleaning:
   core is missing, as is any gap between samples, however small.
 - A row with neither depth is a control sample, and is left out, along with the hole's name on it.
   Blank rows are skipped.
+- A quoted cell may span lines, and is then noted. Two stray quotes, such as ditto marks, read the
+  same way, and the rows between them are lost.
 - Of rows with the same hole and depths, the first that has an assay stands.
 - Any other overlap refuses the whole table, even with a row that has no assay. So does an
   unreadable number, a negative depth, a `to` that isn't past its `from`, a blank hole name or a row

@@ -44,7 +44,8 @@ def clean(text, grade_heading="grade"):
 
     If the table has no hole column, its one hole is named "".
     """
-    rows = _rows(text)
+    holes, notes = {}, []
+    rows = _rows(text, notes)
     header_line, header = next(rows, (1, None))
     if header is None:
         raise TableError(header_line, "the table is empty")
@@ -55,7 +56,6 @@ def clean(text, grade_heading="grade"):
         for names in (FROM_HEADINGS, TO_HEADINGS, (grade_heading,))
     ]
 
-    holes, notes = {}, []
     for line, cells in rows:
         if len(cells) != len(header):
             raise TableError(line, f"expected {len(header)} cells, but found {len(cells)}")
@@ -78,13 +78,18 @@ def clean(text, grade_heading="grade"):
     return cleaned, sorted(notes, key=lambda note: note.line)
 
 
-def _rows(text):
+def _rows(text, notes):
     """Yields each row that isn't blank, with the line that it starts on."""
     source = io.StringIO(text.removeprefix("\ufeff"), newline="")
     reader = csv.reader(source, skipinitialspace=True, strict=True)
     line = 1
     try:
         for row in reader:
+            # It may be a remark of several lines, or two stray quotes with whole rows between them.
+            if reader.line_num > line:
+                lines = f"lines {line} to {reader.line_num}"
+                notes.append(Note(line, f"a quoted cell joins {lines} into one row"))
+
             cells = [cell.strip() for cell in row]
             if any(cells):
                 yield line, cells
