@@ -97,6 +97,13 @@ test "a row that's lost between two ditto marks has a note" with scenarios {
   expect outcome.exit_code == 0 and outcome.stdout.starts_with("New method: 2 stretches,")
 }
 
+test "holes under an unknown heading aren't joined without a word" with scenarios {
+  outcome = run_on("Borehole,from,to,grade\nA,0,1,5\nB,1,2,5\n", "--cutoff 1 --min-length 2")
+  expect outcome.stderr
+    == "best-intervals: line 1: no column is named hole, so all rows are read as one hole\n"
+  expect outcome.exit_code == 0 and outcome.stdout.starts_with("New method: 1 stretch,")
+}
+
 test "every note is printed, however many there are" with scenarios {
   count = 300
   outcome = run_on("from,to,grade\n{",,1\n".repeat(count)}", "--cutoff 1")
