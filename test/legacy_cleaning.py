@@ -69,6 +69,19 @@ class Cleaning(unittest.TestCase):
         text = "sample_id,hole_type,from,to,total,grade,grade_2\nS1,RC,1,2,9,3,high\n"
         self.assertEqual(clean(text), ({"": [sample(2, 1, 2, 3)]}, []))
 
+    def test_holes_are_kept_apart_or_the_header_has_a_note_whatever_their_heading(self):
+        marks = ["", " ", "_", ".", " #", "No", "ID", "\ufeff", "\u200b"]
+        words = HOLE_HEADINGS + ["", "Borehole", "DDH", "Collar", "Sondaje"]
+        for before, word, after, column in product(marks, words, marks, range(4)):
+            rows = [["from", "to", "grade"], ["0", "1", "2"], ["1", "2", "3"]]
+            for cells, name in zip(rows, [before + word + after, "A", "B"]):
+                cells.insert(column, name)
+
+            text = "".join(",".join(cells) + "\n" for cells in rows)
+            holes, notes = clean(text)
+            are_apart = holes == {"A": [sample(2, 0, 1, 2)], "B": [sample(3, 1, 2, 3)]}
+            self.assertEqual([note.line for note in notes], [] if are_apart else [1], text)
+
     def test_holes_are_told_apart_by_their_exact_names(self):
         names = ["DH-1", "dh-1", "DH1", "DH_1", "DH 1", "DH-01"]
         holes, notes = clean("hole,from,to,grade\n" + "".join(f"{name},0,1,2\n" for name in names))
