@@ -28,8 +28,10 @@ Cleaning:
 - Headings match whatever their case, spaces, underscores, hyphens and parentheses. The hole may
   also be `hole_id`, `hole_name`, `drillhole`, `dhid` or `bhid`, and the depths `depth_from` or
   `from_m`, and `depth_to` or `to_m`. Other columns are ignored.
-- With no hole column, the table is one hole. Holes' names are compared exactly, and holes are
-  reported in the order that they first appear, even those with no assays or no ore.
+- With no hole column, the table is one hole. That's noted if it has any other column, which might
+  name the holes.
+- Holes' names are compared exactly, and holes are reported in the order that they first appear,
+  even those with no assays or no ore.
 - A reading out of range counts as the least that it could be: `<0.01` is 0, and `>10` is 10.
 - A grade that's blank, negative, `-`, NA, N/A, NaN, NULL, NS, NR, IS, LC or LNR is no assay. That
   core is missing, as is any gap between samples, however small.

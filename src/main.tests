@@ -86,15 +86,15 @@ test "a hole is reported even if its grades are all 0, or it has no assays" with
 
 test "a row that's lost between two ditto marks has a note" with scenarios {
   table = """
-    from,to,grade,rock
-    0,1,2,granite
-    1,2,3,"
-    2,3,50,"
-    3,4,2,schist
+    hole,from,to,grade,rock
+    A,0,1,2,granite
+    A,1,2,3,"
+    A,2,3,50,"
+    A,3,4,2,schist
     """
   outcome = run_on(table, "--cutoff 1")
   expect outcome.stderr == "best-intervals: line 3: a quoted cell joins lines 3 to 4 into one row\n"
-  expect outcome.exit_code == 0 and outcome.stdout.starts_with("New method: 2 stretches,")
+  expect outcome.exit_code == 0 and outcome.stdout.starts_with("Hole A\nNew method: 2 stretches,")
 }
 
 test "holes under an unknown heading aren't joined without a word" with scenarios {

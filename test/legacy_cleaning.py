@@ -12,7 +12,7 @@ from string import ascii_uppercase
 sys.dont_write_bytecode = True
 sys.path.insert(0, str(Path(__file__).resolve().parent.parent / "legacy"))
 
-from drillhole.cleaning import Sample, TableError, clean
+from drillhole.cleaning import Note, Sample, TableError, clean
 
 HEADER = "from,to,grade\n"
 
@@ -67,7 +67,8 @@ class Cleaning(unittest.TestCase):
 
     def test_other_columns_are_ignored(self):
         text = "sample_id,hole_type,from,to,total,grade,grade_2\nS1,RC,1,2,9,3,high\n"
-        self.assertEqual(clean(text), ({"": [sample(2, 1, 2, 3)]}, []))
+        note = Note(1, "no column is named hole, so all rows are read as one hole")
+        self.assertEqual(clean(text), ({"": [sample(2, 1, 2, 3)]}, [note]))
 
     def test_holes_are_kept_apart_or_the_header_has_a_note_whatever_their_heading(self):
         marks = ["", " ", "_", ".", " #", "No", "ID", "\ufeff", "\u200b"]

@@ -56,6 +56,10 @@ def clean(text, grade_heading="grade"):
         for names in (FROM_HEADINGS, TO_HEADINGS, (grade_heading,))
     ]
 
+    # Any other column might name the holes, under a heading that isn't known here.
+    if hole_column is None and len(header) > len(columns):
+        notes.append(Note(header_line, "no column is named hole, so all rows are read as one hole"))
+
     for line, cells in rows:
         if len(cells) != len(header):
             raise TableError(line, f"expected {len(header)} cells, but found {len(cells)}")
