@@ -70,6 +70,10 @@ class Cleaning(unittest.TestCase):
         note = Note(1, "no column is named hole, so all rows are read as one hole")
         self.assertEqual(clean(text), ({"": [sample(2, 1, 2, 3)]}, [note]))
 
+    def test_another_column_is_ignored_however_long_its_cells_are(self):
+        text = f"hole,from,to,grade,photo\nA,1,2,3,{'x' * 1_000_000}\n"
+        self.assertEqual(clean(text), ({"A": [sample(2, 1, 2, 3)]}, []))
+
     def test_holes_are_kept_apart_or_the_header_has_a_note_whatever_their_heading(self):
         marks = ["", " ", "_", ".", " #", "No", "ID", "\ufeff", "\u200b"]
         words = HOLE_HEADINGS + ["", "Borehole", "DDH", "Collar", "Sondaje"]
