@@ -15,6 +15,9 @@ NO_ASSAY_CODES = {"", "-", "na", "n/a", "nan", "null", "ns", "nr", "is", "lc", "
 # Decimal itself would also accept "Infinity", "1_0" and exponents of any size.
 NUMBER = re.compile(r"[+-]?([0-9]+(\.[0-9]*)?|\.[0-9]+)([eE][+-]?[0-9]{1,3})?")
 
+# By default, csv refuses a cell of over 128 KiB. This is the most that it takes on every system.
+csv.field_size_limit(2**31 - 1)
+
 
 class Sample(NamedTuple):
     line: int
