@@ -9,19 +9,22 @@ import ./rules { Stretch, is_allowed, selection_score }
 import ./samples { Measure, Sample }
 
 const stretch_headings: List<Text> = ["From", "To", "Length", "Grade", "Waste", "Score"]
+const label_headings: List<Text> = ["Where they differ", "Gain", "Method"]
 
 pub fn of_hole(name: Str, comparison: Comparison) -> Text {
   claim name.is_empty() or result.starts_with("Hole {printf.replace_control_chars(name)}\n")
 
   // The first table is of the whole best selection, and the second is of all the differences.
-  claim comparison.best.is_empty() or any stretches_table(_, shown) returned laid_out {
-    shown == comparison.best and result.contains(laid_out)
+  claim comparison.best.is_empty() or any stretches_table(given, shown) returned laid_out {
+    given == comparison.profile and shown == comparison.best and result.contains(laid_out)
   }
 
-  claim comparison.best == comparison.greedy or any differences_table(_, shown) returned laid_out {
-    differences.between(comparison.best, comparison.greedy) returned shown
-      and result.ends_with(laid_out)
-  }
+  claim comparison.best == comparison.greedy
+    or any differences_table(given, shown) returned laid_out {
+      given == comparison.profile
+        and differences.between(comparison.best, comparison.greedy) returned shown
+        and result.ends_with(laid_out)
+    }
 
   profile = comparison.profile
   var text = if name.is_empty() { "" } else { "Hole {printf.replace_control_chars(name)}\n" }
@@ -72,6 +75,9 @@ fn summary(profile: Profile, stretches: [Stretch]) -> Text {
 
 fn stretches_table(profile: Profile, stretches: [Stretch]) -> Text {
   proved require are_allowed(profile, stretches)
+  claim any stretch_rows(given, shown) returned rows {
+    given == profile and shown == stretches and lays_out(result, stretch_headings, rows)
+  }
 
   format_table([stretch_headings] + stretch_rows(profile, stretches), [])
 }
@@ -135,9 +141,13 @@ fn bottom(profile: Profile, stretch: Stretch) -> Figure {
 
 fn differences_table(profile: Profile, found: [Difference]) -> Text {
   proved require every difference in found { can_show(profile, difference) }
+  claim any difference_rows(given, shown) returned rows {
+    given == profile
+      and shown == found
+      and lays_out(result, label_headings + stretch_headings, rows)
+  }
 
-  var headings: List<Text> = ["Where they differ", "Gain", "Method"]
-  headings.extend(stretch_headings)
+  headings = label_headings + stretch_headings
   format_table([headings] + difference_rows(profile, found), [:left, :right, :left])
 }
 
@@ -225,6 +235,13 @@ fn gain(profile: Profile, difference: Difference) -> Figure {
   claim result.scale == 18 and result.units == gain_of(profile, difference)
 
   Figure.of_score(profile.total_score(difference.best) - profile.total_score(difference.greedy))
+}
+
+// Whether the text is what the library made of these headings and all of these rows.
+spec fn lays_out(text: Str, headings: List<Text>, rows: List<List<Text>>) -> Bool {
+  any unicode.format_table(given, _) returned laid_out {
+    given == [headings] + rows and text == laid_out
+  }
 }
 
 // The rows end with a stretch's cells, and `leading` aligns the columns before those.
