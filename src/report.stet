@@ -13,6 +13,8 @@ const label_headings: List<Text> = ["Where they differ", "Gain", "Method"]
 
 pub fn of_hole(name: Str, comparison: Comparison) -> Text {
   claim name.is_empty() or result.starts_with("Hole {printf.replace_control_chars(name)}\n")
+  claim result.contains("New method: {summary(comparison.profile, comparison.best)}\n")
+  claim result.contains("Old method: {summary(comparison.profile, comparison.greedy)}\n")
 
   // The first table is of the whole best selection, and the second is of all the differences.
   claim comparison.best.is_empty() or any stretches_table(given, shown) returned laid_out {
