@@ -40,9 +40,9 @@ grade exceeds the cutoff. Lengths and grades are in the table's own units.
 
 The table is UTF-8 CSV with the columns `from`, `to` and the grade, and `hole` if it has several
 holes. Rows may be in any order. Each row that cleaning changes or leaves out is noted on standard
-error, and NOTES.md has the rules. The exit code is 1 for a mistake in the table, 2 for a wrong
-option or an unreadable file, and 3 if the notes or the report couldn't be written, or the
-old selection broke the limits.
+error, and so is a table whose other columns might hide the holes' names. NOTES.md has the rules.
+The exit code is 1 for a mistake in the table, 2 for a wrong option or an unreadable file, and 3 if
+the notes or the report couldn't be written, or the old selection broke the limits.
 
 ## What's proved
 For any cleaned samples and any limits, the stretches that are selected:
@@ -51,8 +51,8 @@ For any cleaned samples and any limits, the stretches that are selected:
 - score at least as much as every other selection that keeps those rules, and so as the old one.
 
 In the report, reading the digits as they're written:
-- A stretch's depths, length, waste and score are exactly those of its samples, and each method's
-  total is the sum of its scores.
+- Every selected stretch has a row, with exactly the depths, length, waste and score of its samples.
+- The total beside each method's name is the sum of that method's scores.
 - A grade is never above the true one or below the cutoff, and is within 0.001 of the true one.
 - Every stretch that only one method chose is in a difference, and the methods disagree in each
   difference. It lists all of their stretches between its depths, under the right method.
@@ -66,8 +66,8 @@ From the cleaning to the output:
 
 The rules for a stretch are stated in src/rules.stet, and those for a row in src/report.stet. The
 proofs cover runs that finish. They start at what the Python returns and at the limits, once those
-are read from the options. They stop at the text of each cell: putting the cells under headings and
-in columns, putting each total beside its method's name, and wording a note are only tested.
+are read from the options. They stop at the text of each cell: which heading a column has, lining up
+the columns, and what a note says are only tested.
 
 ## What's checked on every run
 Nothing is proved about the Python. Its samples are checked to be in range, in order and free of
@@ -76,7 +76,8 @@ selection only if it breaks them.
 
 ## What's only tested
 - The cleaning, including that it notes each row that it drops or changes, and keeps each row in its
-  hole. Every no-assay code and heading in NOTES.md is tried.
+  hole. Every no-assay code and heading in NOTES.md is tried, and so are unknown headings and stray
+  quotes.
 - Which stretches the old method chooses. It's compared with a plain model.
 - The options, the exit codes, and the choice among selections with equal scores.
 - The report's layout, how many places it shows, and that a difference is no wider than it needs.
