@@ -1,6 +1,17 @@
 # Notes
 
 ## Open questions
+- **Should a doubtful table be refused?** Holes under an unknown heading, such as `Borehole`, are
+  read as one hole, and rows between two stray quotes are lost. Each is noted, but the report is
+  still printed, since a sound table can look the same. A `--hole COLUMN` option would help.
+- **Should a re-assay replace a reading out of range?** The first assay stands, so `>10` and then
+  `85.2` for the same core is reported as 10, with notes. Letting the measured one stand would stop
+  the richest core from being understated.
+- **Is a small negative grade missing core?** Some databases write `-0.01` for `<0.01`. It's taken
+  as no assay, like `-99`, so no stretch can cross it. It could count as 0.
+- **Should `--grade` be stricter?** It accepts `to`, `hole` or a blank heading, and `Au` matches
+  `Au(-)`, all without a note. If a table has both of those, neither can be chosen. An exact heading
+  could be preferred, and the others refused.
 - **Should a stretch cost something?** The spec asks for "a few stretches", but scores only the
   metal above cutoff. So the best selection leaves out any waste that it can, and only
   `--min-length` keeps the stretches few. A charge for each stretch would join more of them, but the
@@ -8,10 +19,13 @@
 - **Which waste limits?** The spec names none. There are the two usual ones: the total length of
   waste in a stretch, and the length of one unbroken run of it.
 - **May two stretches touch?** They may, since they don't overlap. Each keeps the limits by itself,
-  so waste at the foot of one and the head of the next counts as two runs.
+  so waste at the foot of one and the head of the next counts as two runs. With a cutoff of 1,
+  `--min-length 2` and `--max-waste-run 1`, meters of grade 9, 0, 0 and 9 are all reported.
 - **Should a number that's never used be refused for its size?** The limits on numbers below are
   only applied to the samples that are kept. So a repeat with a grade of `1e99`, or a row with no
   assay and a depth of ten places, is left out with its note, and the table is accepted.
+- **Should floating-point noise be rounded off?** One kept number such as `1.2000000000000002`
+  refuses the table. It could be rounded to 9 places, with a note.
 
 ## Rules that must always hold
 1. No piece of core is reported twice: stretches never overlap.
