@@ -97,11 +97,11 @@ test "a row that's lost between two ditto marks has a note" with scenarios {
   expect outcome.exit_code == 0 and outcome.stdout.starts_with("Hole A\nNew method: 2 stretches,")
 }
 
-test "holes under an unknown heading aren't joined without a word" with scenarios {
-  outcome = run_on("Borehole,from,to,grade\nA,0,1,5\nB,1,2,5\n", "--cutoff 1 --min-length 2")
-  expect outcome.stderr
-    == "best-intervals: line 1: no column is named hole, so all rows are read as one hole\n"
-  expect outcome.exit_code == 0 and outcome.stdout.starts_with("New method: 1 stretch,")
+test "a table whose holes are under an unknown heading is refused" with scenarios {
+  stderr = "best-intervals: line 1: no column is named hole. Use --hole COLUMN to say which has "
+    + "the holes' names, or --one-hole if the table is one hole\n"
+  expect run_on("Borehole,from,to,grade\nA,0,1,5\nB,1,2,5\n", "--cutoff 1")
+    == CommandResult { exit_code: 1, stderr }
 }
 
 test "every note is printed, however many there are" with scenarios {
