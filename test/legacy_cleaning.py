@@ -27,6 +27,21 @@ def sample(line, top, bottom, grade):
     return Sample(line, Decimal(top), Decimal(bottom), Decimal(grade))
 
 
+TWO_HOLES = {"A": [sample(2, 0, 1, 2)], "B": [sample(3, 1, 2, 3)]}
+
+
+def tables_of_two_holes():
+    """Yields a heading, and a table that has the names of TWO_HOLES under it."""
+    marks = ["", " ", "_", ".", " #", "No", "ID", "\ufeff", "\u200b"]
+    words = HOLE_HEADINGS + ["", "Borehole", "DDH", "Collar", "Sondaje"]
+    for before, word, after, column in product(marks, words, marks, range(4)):
+        heading = before + word + after
+        rows = [["from", "to", "grade"], ["0", "1", "2"], ["1", "2", "3"]]
+        for cells, name in zip(rows, [heading, "A", "B"]):
+            cells.insert(column, name)
+        yield heading, "".join(",".join(cells) + "\n" for cells in rows)
+
+
 def lines_named_in(notes):
     """A note is about its own line, and about any range of lines that it names."""
     lines = {note.line for note in notes}
@@ -74,18 +89,13 @@ class Cleaning(unittest.TestCase):
         text = f"hole,from,to,grade,photo\nA,1,2,3,{'x' * 1_000_000}\n"
         self.assertEqual(clean(text), ({"A": [sample(2, 1, 2, 3)]}, []))
 
-    def test_holes_are_kept_apart_or_the_header_has_a_note_whatever_their_heading(self):
-        marks = ["", " ", "_", ".", " #", "No", "ID", "\ufeff", "\u200b"]
-        words = HOLE_HEADINGS + ["", "Borehole", "DDH", "Collar", "Sondaje"]
-        for before, word, after, column in product(marks, words, marks, range(4)):
-            rows = [["from", "to", "grade"], ["0", "1", "2"], ["1", "2", "3"]]
-            for cells, name in zip(rows, [before + word + after, "A", "B"]):
-                cells.insert(column, name)
-
-            text = "".join(",".join(cells) + "\n" for cells in rows)
-            holes, notes = clean(text)
-            are_apart = holes == {"A": [sample(2, 0, 1, 2)], "B": [sample(3, 1, 2, 3)]}
-            self.assertEqual([note.line for note in notes], [] if are_apart else [1], text)
+    def test_holes_are_kept_apart_or_refused_whatever_their_heading(self):
+        for heading, text in tables_of_two_holes():
+            try:
+                self.assertEqual(clean(text), (TWO_HOLES, []), text)
+            except TableError as error:
+                self.assertNotIn(heading, HOLE_HEADINGS, text)
+                self.assertRegex(str(error), "^line 1: .*--hole .*--one-hole", text)
 
     def test_holes_are_told_apart_by_their_exact_names(self):
         names = ["DH-1", "dh-1", "DH1", "DH_1", "DH 1", "DH-01"]
