@@ -1,9 +1,8 @@
 # Notes
 
 ## Open questions
-- **Should a doubtful table be refused?** Holes under an unknown heading, such as `Borehole`, are
-  read as one hole, and rows between two stray quotes are lost. Each is noted, but the report is
-  still printed, since a sound table can look the same. A `--hole COLUMN` option would help.
+- **Should a table with stray quotes be refused?** Rows between two of them are lost. That's noted,
+  but the report is still printed, since a sound table can look the same.
 - **Should a re-assay replace a reading out of range?** The first assay stands, so `>10` and then
   `85.2` for the same core is reported as 10, with notes. Letting the measured one stand would stop
   the richest core from being understated.
@@ -36,14 +35,19 @@
    old selection's.
 6. A reported grade is never higher than the true one, and never reads as below the cutoff.
 7. No sample is dropped or changed without a word.
+8. A table with a column that might name its holes is never read as one hole, unless the user says
+   so.
 
 ## Other rules
 Cleaning:
 - Headings match whatever their case, spaces, underscores, hyphens and parentheses. The hole may
   also be `hole_id`, `hole_name`, `drillhole`, `dhid` or `bhid`, and the depths `depth_from` or
   `from_m`, and `depth_to` or `to_m`. Other columns are ignored.
-- With no hole column, the table is one hole. That's noted if it has any other column, which might
-  name the holes.
+- With `--hole`, the usual hole headings are ordinary columns, and the table is refused if no column
+  matches.
+- With no hole column, a table of just the depths and the grade is one hole. Any other column, even
+  an empty one, refuses it unless `--one-hole` is given. That option changes nothing for a table that
+  has a hole column.
 - Holes' names are compared exactly, and holes are reported in the order that they first appear,
   even those with no assays or no ore.
 - A reading out of range counts as the least that it could be: `<0.01` is 0, and `>10` is 10.

@@ -37,10 +37,14 @@ grade exceeds the cutoff. Lengths and grades are in the table's own units.
 | `--max-waste LENGTH` | The most waste in one stretch | no limit |
 | `--max-waste-run LENGTH` | The longest unbroken waste in a stretch | no limit |
 | `--grade COLUMN` | The column that has the grades | `grade` |
+| `--hole COLUMN` | The column that has the holes' names | `hole`, or another usual heading |
+| `--one-hole` | A table with no hole column is one hole. It can't be given with `--hole` | off |
 
 The table is UTF-8 CSV with the columns `from`, `to` and the grade, and `hole` if it has several
-holes. Rows may be in any order. Each row that cleaning changes or leaves out is noted on standard
-error, and so is a table whose other columns might hide the holes' names. NOTES.md has the rules.
+holes. A table with no hole column is refused if it has any other column, which might name the
+holes, until you give `--hole` or `--one-hole`. Rows may be in any order. Each row that cleaning
+changes or leaves out is noted on standard error. NOTES.md has the rules.
+
 The exit code is 1 for a mistake in the table, 2 for a wrong option or an unreadable file, and 3 if
 the notes or the report couldn't be written, or the old selection broke the limits.
 

@@ -4,7 +4,7 @@ import printf
 import system
 import unix { Stderr }
 import ./comparison { Comparison, GreedyBrokeLimits }
-import ./old_module { BadTable, Note }
+import ./old_module { BadTable, Layout, Note }
 import ./report
 import ./rules { Limits }
 import ./sample_table { SampleTable }
@@ -19,7 +19,9 @@ data Options {
   max_waste: Measure?,      // the most waste in one stretch
   max_waste_run: Measure?,  // the longest unbroken waste in a stretch
   grade: Text = "grade",    // the column that has the grades
-}
+  hole: Text?,              // the column that has the holes' names
+  one_hole: Bool,           // read a table that has no hole column as one hole
+} where hole is none or not one_hole, "--hole and --one-hole can't both be given"
 
 Options is cli.Cli {
   table as "TABLE",
@@ -27,7 +29,8 @@ Options is cli.Cli {
   min_length as "--min-length LENGTH",
   max_waste as "--max-waste LENGTH",
   max_waste_run as "--max-waste-run LENGTH",
-  grade as "--grade COLUMN"
+  grade as "--grade COLUMN",
+  hole as "--hole COLUMN"
 }
 
 fn Options.limits(self) -> Limits {
@@ -37,6 +40,10 @@ fn Options.limits(self) -> Limits {
     max_waste: @max_waste,
     max_waste_run: @max_waste_run,
   }
+}
+
+fn Options.layout(self) -> Layout {
+  Layout { grade_heading: @grade, hole_heading: @hole, is_one_hole: @one_hole }
 }
 
 data NotesLost {}
@@ -81,7 +88,7 @@ fn report_holes(holes: [Hole], limits: Limits) -> Text {
 
 // Makes the whole report before any is printed, so that a failure can't leave a part of one.
 fn make_report(options: Options) -> Text {
-  cleaned = SampleTable.read(io.read_text(options.table.path()), options.grade)
+  cleaned = SampleTable.read(io.read_text(options.table.path()), options.layout())
   print_notes(cleaned.notes)
   report_holes(cleaned.holes, options.limits())
 }

@@ -104,6 +104,84 @@ test "a table whose holes are under an unknown heading is refused" with scenario
     == CommandResult { exit_code: 1, stderr }
 }
 
+test "--hole names the holes' column, and a usual heading is then an ordinary one" with scenarios {
+  table = """
+    Hole No,dhid,from,to,grade
+    A,7,0,1,5
+    A,7,1,2,0.1
+    B,7,0,1,0.2
+    B,7,1,2,9
+    B,7,2,3,4
+    """
+  stdout = """
+    Hole A
+    New method: 1 stretch, score 4.00
+    Old method: 1 stretch, score 4.00
+
+    From    To  Length  Grade  Waste  Score
+    0.00  1.00    1.00  5.000   0.00   4.00
+
+    The methods agree.
+
+    Hole B
+    New method: 1 stretch, score 11.00
+    Old method: 1 stretch, score 11.00
+
+    From    To  Length  Grade  Waste  Score
+    1.00  3.00    2.00  6.500   0.00  11.00
+
+    The methods agree.
+
+    """
+  expect run_on(table, "--cutoff 1 --hole hole_no") == CommandResult { stdout }
+}
+
+test "a table is refused if no column matches --hole" with scenarios {
+  table = each("hole,from,to,grade\nA,0,1,5\n", "from,to,grade\n0,1,5\n")
+  expect run_on(table, "--cutoff 1 --hole DDH")
+    == CommandResult { exit_code: 1, stderr: "best-intervals: line 1: no column is named DDH\n" }
+}
+
+test "with --one-hole, a table is reported as if it had no other columns" with scenarios {
+  plain = run_on("from,to,grade\n0,1,5\n1,2,5\n", "--cutoff 1")
+  expect plain.stdout.starts_with("New method: 1 stretch,") and plain.stderr.is_empty()
+
+  table = each("sample,from,to,grade\nS1,0,1,5\nS2,1,2,5\n", "from,to,grade\n0,1,5\n1,2,5\n")
+  expect run_on(table, "--cutoff 1 --one-hole") == plain
+}
+
+test "--one-hole doesn't join the holes of a table that has a hole column" with scenarios {
+  stdout = """
+    Hole A
+    New method: 1 stretch, score 4.00
+    Old method: 1 stretch, score 4.00
+
+    From    To  Length  Grade  Waste  Score
+    0.00  1.00    1.00  5.000   0.00   4.00
+
+    The methods agree.
+
+    Hole B
+    New method: 1 stretch, score 4.00
+    Old method: 1 stretch, score 4.00
+
+    From    To  Length  Grade  Waste  Score
+    1.00  2.00    1.00  5.000   0.00   4.00
+
+    The methods agree.
+
+    """
+  expect run_on("hole,from,to,grade\nA,0,1,5\nB,1,2,5\n", "--cutoff 1 --one-hole")
+    == CommandResult { stdout }
+}
+
+test "--hole with --one-hole exits with 2" with scenarios {
+  table = "Borehole,from,to,grade\nA,0,1,5\nB,1,2,5\n"
+  outcome = run_on(table, "--cutoff 1 --hole Borehole --one-hole")
+  expect outcome.exit_code == 2 and outcome.stdout.is_empty()
+  expect outcome.stderr.contains("--hole and --one-hole can't both be given")
+}
+
 test "every note is printed, however many there are" with scenarios {
   count = 300
   outcome = run_on("from,to,grade\n{",,1\n".repeat(count)}", "--cutoff 1")

@@ -4,9 +4,9 @@ from drillhole import cleaning, growing
 from stet import BadTable, CleanedHole, CleanedTable, Note, Row, Stretch
 
 
-def clean(table, grade_heading):
+def clean(table, layout):
     try:
-        holes, notes = cleaning.clean(table, grade_heading)
+        holes, notes = cleaning.clean(table, **layout._asdict())
     except cleaning.TableError as error:
         raise BadTable(error.line, error.message) from error
 

@@ -1,15 +1,15 @@
 // Reads a sample table. The old module cleans it, and what comes back is checked here.
-import ./old_module { BadTable, Note, OldModule, Row }
+import ./old_module { BadTable, Layout, Note, OldModule, Row }
 import ./samples { Hole, Measure, Number, Sample, Samples }
 
 pub data SampleTable { holes: List<Hole>, notes: List<Note> }
 
-pub fn SampleTable.read(text: Str, grade_heading: Str) -> SampleTable {
+pub fn SampleTable.read(text: Str, layout: Layout) -> SampleTable {
   // No note, hole or row that the old module returns is lost, changed or moved to another hole.
   claim if succeeds {
-    any OldModule.clean(given, heading) returned answer {
+    any OldModule.clean(given, given_layout) returned answer {
       given == text
-        and heading == grade_heading
+        and given_layout == layout
         and result.notes == answer.notes
         and result.holes.size == answer.holes.size
         and every at, hole in answer.holes {
@@ -18,7 +18,7 @@ pub fn SampleTable.read(text: Str, grade_heading: Str) -> SampleTable {
     }
   }
 
-  cleaned = OldModule.clean(text, grade_heading)
+  cleaned = OldModule.clean(text, layout)
   holes = cleaned.holes.map(hole => Hole { name: hole.name, samples: read_samples(hole.rows) })
   SampleTable { holes, notes: cleaned.notes }
 }

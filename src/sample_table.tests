@@ -1,6 +1,6 @@
 test "the old module cleans a table into exact samples" {
   text = "hole,from,to,au\nB,1.5,3,<0.01\nA,-0,1e1,0.1000000000000\nB,0,1.5,2.25\nB,3,4,NS\n"
-  cleaned = SampleTable.read(text, "Au")
+  cleaned = SampleTable.read(text, Layout { grade_heading: "Au" })
   expect cleaned.holes == [
     Hole {
       name: "B",
@@ -12,7 +12,7 @@ test "the old module cleans a table into exact samples" {
 }
 
 test "the old module's refusal comes with its line" {
-  expect SampleTable.read("from,to,grade\n0,2,1\n1,3,1\n", "grade") fails BadTable {
+  expect SampleTable.read("from,to,grade\n0,2,1\n1,3,1\n", Layout {}) fails BadTable {
     line: 3,
     message: "this sample overlaps the one on line 2",
   }
@@ -20,11 +20,11 @@ test "the old module's refusal comes with its line" {
 
 test "a number that can't be held exactly is refused, and not rounded" {
   row = each("0,1,0.4999999999", "0,1.0000000001,1", "0,1000000000.1,1", "0,1,1e999")
-  expect SampleTable.read("from,to,grade\n{row}\n", "grade") fails BadTable { line: 2, .. }
+  expect SampleTable.read("from,to,grade\n{row}\n", Layout {}) fails BadTable { line: 2, .. }
 }
 
 test "the largest and the finest numbers are accepted" {
-  cleaned = SampleTable.read("from,to,grade\n1e-9,1e9,1e9\n", "grade")
+  cleaned = SampleTable.read("from,to,grade\n1e-9,1e9,1e9\n", Layout {})
   expect cleaned.holes[0].samples
     == [Sample { from: 0.000000001, to: 1_000_000_000, grade: 1_000_000_000 }]
 }
@@ -48,7 +48,7 @@ test "any rows are cleaned or refused, without a crash" (
   end: Text,
 ) {
   lines = rows.map(((from, to, grade)) => "{from.text},{to.text},{grade.text}\n").join("")
-  _ = SampleTable.read("from,to,grade\n{lines}{end}", "grade") catch bad {
+  _ = SampleTable.read("from,to,grade\n{lines}{end}", Layout {}) catch bad {
     expect bad.line >= 2
     return
   }

@@ -12,7 +12,7 @@ from string import ascii_uppercase
 sys.dont_write_bytecode = True
 sys.path.insert(0, str(Path(__file__).resolve().parent.parent / "legacy"))
 
-from drillhole.cleaning import Note, Sample, TableError, clean
+from drillhole.cleaning import Sample, TableError, clean
 
 HEADER = "from,to,grade\n"
 
@@ -82,8 +82,7 @@ class Cleaning(unittest.TestCase):
 
     def test_other_columns_are_ignored(self):
         text = "sample_id,hole_type,from,to,total,grade,grade_2\nS1,RC,1,2,9,3,high\n"
-        note = Note(1, "no column is named hole, so all rows are read as one hole")
-        self.assertEqual(clean(text), ({"": [sample(2, 1, 2, 3)]}, [note]))
+        self.assertEqual(clean(text, is_one_hole=True), ({"": [sample(2, 1, 2, 3)]}, []))
 
     def test_another_column_is_ignored_however_long_its_cells_are(self):
         text = f"hole,from,to,grade,photo\nA,1,2,3,{'x' * 1_000_000}\n"
@@ -96,6 +95,17 @@ class Cleaning(unittest.TestCase):
             except TableError as error:
                 self.assertNotIn(heading, HOLE_HEADINGS, text)
                 self.assertRegex(str(error), "^line 1: .*--hole .*--one-hole", text)
+
+    def test_holes_are_kept_apart_under_any_heading_that_is_named(self):
+        for heading, text in tables_of_two_holes():
+            # A byte-order mark is part of a heading, except at the start of the file.
+            name = heading[1:] if text.startswith("\ufeff") else heading
+            if name.strip():
+                self.assertEqual(clean(text, hole_heading=name), (TWO_HOLES, []), text)
+
+    def test_the_usual_hole_headings_are_ordinary_once_another_is_named(self):
+        text = "hole,bhid,DDH,from,to,grade\n,X,A,0,1,2\n,X,B,1,2,3\n"
+        self.assertEqual(clean(text, hole_heading="ddh"), (TWO_HOLES, []))
 
     def test_holes_are_told_apart_by_their_exact_names(self):
         names = ["DH-1", "dh-1", "DH1", "DH_1", "DH 1", "DH-01"]
@@ -166,7 +176,8 @@ class Cleaning(unittest.TestCase):
                     self.assertIn(sample(line, *numbers), holes.get(name, []), text)
 
     def test_a_row_is_numbered_by_the_line_it_starts_on(self):
-        holes, _ = clean('from,to,grade,remark\n0,1,2,"two\nlines"\n1,2,3,\n')
+        text = 'from,to,grade,remark\n0,1,2,"two\nlines"\n1,2,3,\n'
+        holes, _ = clean(text, is_one_hole=True)
         self.assertEqual([sample.line for sample in holes[""]], [2, 4])
 
     def test_overlaps_are_refused_even_with_lost_core(self):

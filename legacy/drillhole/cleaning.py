@@ -42,10 +42,11 @@ class TableError(Exception):
         self.message = message
 
 
-def clean(text, grade_heading="grade"):
+def clean(text, grade_heading="grade", hole_heading=None, is_one_hole=False):
     """Returns each hole's samples by the hole's name, and notes on the rows in the table's order.
 
-    If the table has no hole column, its one hole is named "".
+    With no hole_heading, the usual ones are looked for. If the table has no hole column, its one
+    hole is named "", and it may have other columns only if is_one_hole.
     """
     holes, notes = {}, []
     rows = _rows(text, notes)
@@ -53,15 +54,22 @@ def clean(text, grade_heading="grade"):
     if header is None:
         raise TableError(header_line, "the table is empty")
 
-    hole_column = _column(header_line, header, HOLE_HEADINGS, is_required=False)
+    if hole_heading is None:
+        hole_column = _column(header_line, header, HOLE_HEADINGS, is_required=False)
+    else:
+        hole_column = _column(header_line, header, (hole_heading,))
     columns = [
         _column(header_line, header, names)
         for names in (FROM_HEADINGS, TO_HEADINGS, (grade_heading,))
     ]
 
     # Any other column might name the holes, under a heading that isn't known here.
-    if hole_column is None and len(header) > len(columns):
-        notes.append(Note(header_line, "no column is named hole, so all rows are read as one hole"))
+    if hole_column is None and len(header) > len(columns) and not is_one_hole:
+        raise TableError(
+            header_line,
+            "no column is named hole. Use --hole COLUMN to say which has the holes' names, "
+            "or --one-hole if the table is one hole",
+        )
 
     for line, cells in rows:
         if len(cells) != len(header):
