@@ -182,6 +182,65 @@ test "--hole with --one-hole exits with 2" with scenarios {
   expect outcome.stderr.contains("--hole and --one-hole can't both be given")
 }
 
+test "a re-assay replaces a reading that's above the range, in either order" with scenarios {
+  (rows, note) = each(
+    ("A,1,2,>10\nA,1,2,85.2\n", "line 3: repeats line 4"),
+    ("A,1,2,85.2\nA,1,2,>10\n", "line 4: repeats line 3"),
+  )
+  stdout = """
+    Hole A
+    New method: 1 stretch, score 85.20
+    Old method: 1 stretch, score 85.20
+
+    From    To  Length   Grade  Waste  Score
+    0.00  2.00    2.00  43.600   0.00  85.20
+
+    The methods agree.
+
+    """
+  expect run_on("hole,from,to,grade\nA,0,1,2\n{rows}", "--cutoff 1")
+    == CommandResult { stdout, stderr: "best-intervals: {note}, so it's left out\n" }
+}
+
+test "a > reading gives way to a higher one or any other assay, and a < to none" with scenarios {
+  table = """
+    hole,from,to,grade
+    A,0,1,>10
+    A,0,1,>100
+    A,0,1,>50
+    A,1,2,<0.01
+    A,1,2,7
+    A,2,3,>10
+    A,2,3,NS
+    A,2,3,9.5
+    A,2,3,12
+    """
+  stdout = """
+    Hole A
+    New method: 2 stretches, score 107.50
+    Old method: 2 stretches, score 107.50
+
+    From    To  Length    Grade  Waste  Score
+    0.00  1.00    1.00  100.000   0.00  99.00
+    2.00  3.00    1.00    9.500   0.00   8.50
+
+    The methods agree.
+
+    """
+  stderr = """
+    best-intervals: line 2: repeats line 3, so it's left out
+    best-intervals: line 3: grade '>100' is beyond the assay's range, and counts as 100
+    best-intervals: line 4: repeats line 3, so it's left out
+    best-intervals: line 5: grade '<0.01' is beyond the assay's range, and counts as 0
+    best-intervals: line 6: repeats line 5, so it's left out
+    best-intervals: line 7: repeats line 9, so it's left out
+    best-intervals: line 8: grade 'NS' isn't an assay, so the row is left out
+    best-intervals: line 10: repeats line 9, so it's left out
+
+    """
+  expect run_on(table, "--cutoff 1 --max-waste 0") == CommandResult { stdout, stderr }
+}
+
 test "every note is printed, however many there are" with scenarios {
   count = 300
   outcome = run_on("from,to,grade\n{",,1\n".repeat(count)}", "--cutoff 1")
