@@ -35,7 +35,7 @@ fn draw_hole(edit rng: Rng, name: Str) -> List<DrawnRow> {
 
   var rows = List<DrawnRow>()
   for piece in model.hole_of(pieces) {
-    for _ in 0..if rng.chance(0.2) { 2 } else { 1 } {
+    for _ in 0..if rng.chance(0.2) { rng.between(2, 4) } else { 1 } {
       sample = Sample { ..piece, grade: model.tenths(rng.between(0, richest)) }
       reading = if rng.chance(0.3) { readings[rng.below(readings.size)] } else { :plain }
       rows.push(DrawnRow { hole: name, sample, reading })
@@ -69,11 +69,19 @@ fn DrawnRow.assay(self) -> Sample? {
   }
 }
 
-// The position of the first row that has an assay of the same core as this one.
-fn first_assay(rows: [DrawnRow], row: DrawnRow) -> Size? {
-  rows.find_where(other => {
-    other.hole == row.hole and other.sample.from == row.sample.from and other.assay() is not none
-  })
+// The position of the row whose assay stands, for a core that has one.
+fn standing_assay(rows: [DrawnRow], row: DrawnRow) -> Size {
+  var above_range = List<Size>()
+  for at, other in rows {
+    if other.hole != row.hole or other.sample.from != row.sample.from { continue }
+    match other.reading {
+      :plain | :below_range => return at
+      :above_range => above_range.push(at)
+      :no_assay | :control => {}
+    }
+  }
+
+  above_range.max_by(at => (rows[at].sample.grade, -at)) else panic("the core has no assay")
 }
 
 fn cleaned_holes(rows: [DrawnRow]) -> List<Hole> {
@@ -81,7 +89,7 @@ fn cleaned_holes(rows: [DrawnRow]) -> List<Hole> {
   for at, row in rows {
     if row.reading is :control { continue }
     edit samples = by_name.get_or_insert(row.hole, [])
-    if row.assay() is some(sample) and first_assay(rows, row) == at { samples.push(sample) }
+    if row.assay() is some(sample) and standing_assay(rows, row) == at { samples.push(sample) }
   }
 
   by_name.map((name, samples) => Hole { name, samples: samples.sorted_by(sample => sample.from) })
@@ -99,14 +107,11 @@ fn notes_on(rows: [DrawnRow], at: Size) -> List<Text> {
     return ["line {at + 2}: no depths, so it's left out as a control sample"]
   }
 
-  var notes = List<Text>()
-  if row.reading is not :plain {
-    notes.push("{about_grade} is beyond the assay's range, and counts as {written(assay.grade)}")
+  standing = standing_assay(rows, row)
+  if standing != at {
+    return ["line {at + 2}: repeats line {standing + 2}, so it's left out"]
   }
 
-  if first_assay(rows, row) is some(first) and first != at {
-    notes.push("line {at + 2}: repeats line {first + 2}, so it's left out")
-  }
-
-  notes
+  if row.reading is :plain { return [] }
+  ["{about_grade} is beyond the assay's range, and counts as {written(assay.grade)}"]
 }

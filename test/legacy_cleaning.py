@@ -42,6 +42,17 @@ def tables_of_two_holes():
         yield heading, "".join(",".join(cells) + "\n" for cells in rows)
 
 
+ASSAYS = {"2": 2, "85.2": "85.2", "<20": 0, ">9": 9, ">10": 10, "> 1e1": 10, ">100": 100}
+
+
+def repeats_of_one_core():
+    """Yields a table for each sequence of grades that has an assay, and its assays by line."""
+    for size in range(1, 5):
+        for cells in product([*ASSAYS, "NS", "-0.01"], repeat=size):
+            if assays := {line: cell for line, cell in enumerate(cells, 2) if cell in ASSAYS}:
+                yield HEADER + "".join(f"0,1,{cell}\n" for cell in cells), assays
+
+
 def lines_named_in(notes):
     """A note is about its own line, and about any range of lines that it names."""
     lines = {note.line for note in notes}
@@ -143,6 +154,31 @@ class Cleaning(unittest.TestCase):
 
     def test_the_first_assay_of_a_repeated_sample_stands(self):
         self.assert_cleans("0,1,IS\n0,1,2\n0.0,1.00,9\n", [sample(3, 0, 1, 2)], [2, 4])
+
+    def test_a_reading_above_the_range_stands_only_if_no_assay_says_more(self):
+        for text, assays in repeats_of_one_core():
+            [kept] = clean(text)[0][""]
+            self.assertEqual(kept, sample(kept.line, 0, 1, ASSAYS[assays[kept.line]]), text)
+            for line, cell in assays.items():
+                if assays[kept.line].startswith(">"):
+                    self.assertTrue(cell.startswith(">"), text)
+                    self.assertLessEqual((ASSAYS[cell], -line), (kept.grade, -kept.line), text)
+                elif line < kept.line:
+                    self.assertTrue(cell.startswith(">"), text)
+
+    def test_an_assay_that_is_left_out_has_one_note_which_names_the_line_that_stands(self):
+        for text, assays in repeats_of_one_core():
+            holes, notes = clean(text)
+            [kept] = holes[""]
+            for line, cell in assays.items():
+                if line != kept.line:
+                    expected = [f"repeats line {kept.line}, so it's left out"]
+                elif cell[0] in "<>":
+                    reason = f"grade '{cell}' is beyond the assay's range"
+                    expected = [f"{reason}, and counts as {ASSAYS[cell]}"]
+                else:
+                    expected = []
+                self.assertEqual([n.message for n in notes if n.line == line], expected, text)
 
     def test_every_row_is_kept_as_written_or_has_a_note(self):
         choices = list(product([("0", "1"), ("1", "2"), ("", "")], ["2", "3", "<1", ">4", "NS"]))
