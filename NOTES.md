@@ -3,9 +3,6 @@
 ## Open questions
 - **Should a table with stray quotes be refused?** Rows between two of them are lost. That's noted,
   but the report is still printed, since a sound table can look the same.
-- **Should a re-assay replace a reading out of range?** The first assay stands, so `>10` and then
-  `85.2` for the same core is reported as 10, with notes. Letting the measured one stand would stop
-  the richest core from being understated.
 - **Is a small negative grade missing core?** Some databases write `-0.01` for `<0.01`. It's taken
   as no assay, like `-99`, so no stretch can cross it. It could count as 0.
 - **Should `--grade` be stricter?** It accepts `to`, `hole` or a blank heading, and `Au` matches
@@ -37,6 +34,8 @@
 7. No sample is dropped or changed without a word.
 8. A table with a column that might name its holes is never read as one hole, unless the user says
    so.
+9. A `>` reading never stands where the same core has another kind of assay, whatever the order of
+   the rows.
 
 ## Other rules
 Cleaning:
@@ -57,7 +56,11 @@ Cleaning:
   Blank rows are skipped.
 - A quoted cell may span lines, and is then noted. Two stray quotes, such as ditto marks, read the
   same way, and the rows between them are lost.
-- Of rows with the same hole and depths, the first that has an assay stands.
+- Of rows with the same hole and depths, the first assay that isn't a `>` reading stands, even if
+  it's below that reading, or is a `<` reading. If all are `>` readings, the highest stands, and of
+  equal ones the first.
+- Each assay that's left out has one note, which names the line that stands. If its row has a quoted
+  cell that spans lines, that's noted as well.
 - Any other overlap refuses the whole table, even with a row that has no assay. So does an
   unreadable number, a negative depth, a `to` that isn't past its `from`, a blank hole name or a row
   with the wrong number of cells.

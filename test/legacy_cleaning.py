@@ -23,8 +23,8 @@ FROM_HEADINGS = ["from", "depth_from", "from_m"]
 TO_HEADINGS = ["to", "depth_to", "to_m"]
 
 
-def sample(line, top, bottom, grade):
-    return Sample(line, Decimal(top), Decimal(bottom), Decimal(grade))
+def sample(line, top, bottom, grade, out_of_range=""):
+    return Sample(line, Decimal(top), Decimal(bottom), Decimal(grade), out_of_range)
 
 
 TWO_HOLES = {"A": [sample(2, 0, 1, 2)], "B": [sample(3, 1, 2, 3)]}
@@ -136,7 +136,8 @@ class Cleaning(unittest.TestCase):
         self.assert_cleans("\n,,\n , \t,\n1 ,2 ,3 \n", [sample(5, 1, 2, 3)], [])
 
     def test_a_reading_out_of_range_counts_as_the_least_it_could_be(self):
-        self.assert_cleans("0,1,<5\n1,2,> 10\n", [sample(2, 0, 1, 0), sample(3, 1, 2, 10)], [2, 3])
+        samples = [sample(2, 0, 1, 0, "<5"), sample(3, 1, 2, 10, "> 10")]
+        self.assert_cleans("0,1,<5\n1,2,> 10\n", samples, [2, 3])
 
     def test_a_row_with_no_assay_leaves_a_gap(self):
         for code in NO_ASSAY_CODES + ["-99", "-0.01"]:
@@ -152,13 +153,13 @@ class Cleaning(unittest.TestCase):
     def test_a_control_sample_is_left_out(self):
         self.assert_cleans(",,4.5\n1,2,3\n", [sample(3, 1, 2, 3)], [2])
 
-    def test_the_first_assay_of_a_repeated_sample_stands(self):
+    def test_the_first_measured_assay_of_a_repeated_sample_stands(self):
         self.assert_cleans("0,1,IS\n0,1,2\n0.0,1.00,9\n", [sample(3, 0, 1, 2)], [2, 4])
 
     def test_a_reading_above_the_range_stands_only_if_no_assay_says_more(self):
         for text, assays in repeats_of_one_core():
             [kept] = clean(text)[0][""]
-            self.assertEqual(kept, sample(kept.line, 0, 1, ASSAYS[assays[kept.line]]), text)
+            self.assertEqual(kept.grade, Decimal(ASSAYS[assays[kept.line]]), text)
             for line, cell in assays.items():
                 if assays[kept.line].startswith(">"):
                     self.assertTrue(cell.startswith(">"), text)

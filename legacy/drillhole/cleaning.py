@@ -24,6 +24,7 @@ class Sample(NamedTuple):
     top: Decimal
     bottom: Decimal
     grade: Decimal | None  # Only none while the table is being cleaned.
+    out_of_range: str = ""  # The grade's cell, if it's a < or > reading.
 
 
 class Note(NamedTuple):
@@ -84,7 +85,7 @@ def clean(text, grade_heading="grade", hole_heading=None, is_one_hole=False):
         if hole_column is not None and not name:
             raise TableError(line, "the hole has no name")
 
-        sample = Sample(line, _depth(line, top), _depth(line, bottom), _grade(line, grade, notes))
+        sample = Sample(line, _depth(line, top), _depth(line, bottom), *_grade(line, grade, notes))
         if sample.top >= sample.bottom:
             raise TableError(line, f"from ({top}) has to be less than to ({bottom})")
         holes.setdefault(name, []).append(sample)
@@ -140,23 +141,24 @@ def _depth(line, cell):
 
 
 def _grade(line, cell, notes):
-    """Returns the grade that the cell vouches for, or None if the sample wasn't assayed."""
+    """Returns a Sample's grade, which is the one that the cell vouches for, and its out_of_range.
+
+    The grade is None if the sample wasn't assayed.
+    """
     reading = _number(cell)
     if reading is not None and reading >= 0:
-        return reading
+        return reading, ""
 
     # Databases write negative numbers, such as -99, as codes.
     if reading is not None or cell.lower() in NO_ASSAY_CODES:
         notes.append(Note(line, f"grade {cell!r} isn't an assay, so the row is left out"))
-        return None
+        return None, ""
 
     sign, limit = cell[0], _number(cell[1:].strip())
     if sign not in "<>" or limit is None or limit < 0:
         raise TableError(line, f"{cell!r} isn't a grade")
 
-    grade = Decimal(0) if sign == "<" else limit
-    notes.append(Note(line, f"grade {cell!r} is beyond the assay's range, and counts as {grade:f}"))
-    return grade
+    return (Decimal(0) if sign == "<" else limit), cell
 
 
 def _depths(sample):
@@ -164,7 +166,7 @@ def _depths(sample):
 
 
 def _in_depth_order(samples, notes):
-    """Returns the first assay of each piece of core, from the top of the hole down."""
+    """Returns the assay that stands for each piece of core, from the top of the hole down."""
     ordered = sorted(samples, key=_depths)
     for above, below in pairwise(ordered):
         if below.top < above.bottom and _depths(below) != _depths(above):
@@ -172,8 +174,24 @@ def _in_depth_order(samples, notes):
 
     kept = []
     for _, repeats in groupby(ordered, key=_depths):
-        assays = [sample for sample in repeats if sample.grade is not None]
-        kept += assays[:1]
-        for repeat in assays[1:]:
-            notes.append(Note(repeat.line, f"repeats line {assays[0].line}, so it's left out"))
+        if assays := [sample for sample in repeats if sample.grade is not None]:
+            kept.append(_choose_assay(assays, notes))
     return kept
+
+
+def _choose_assay(assays, notes):
+    """Returns the one that stands of a core's assays, which are in the table's order."""
+    # A > reading only says that the core was too rich to measure, so any other assay outranks it.
+    for chosen in assays:
+        if not chosen.out_of_range.startswith(">"):
+            break
+    else:
+        chosen = max(assays, key=lambda assay: assay.grade)  # Of equal ones, this is the first.
+
+    for assay in assays:
+        if assay is not chosen:
+            notes.append(Note(assay.line, f"repeats line {chosen.line}, so it's left out"))
+        elif assay.out_of_range:
+            reason = f"grade {assay.out_of_range!r} is beyond the assay's range"
+            notes.append(Note(assay.line, f"{reason}, and counts as {assay.grade:f}"))
+    return chosen
