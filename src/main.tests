@@ -182,6 +182,38 @@ test "--hole with --one-hole exits with 2" with scenarios {
   expect outcome.stderr.contains("--hole and --one-hole can't both be given")
 }
 
+test "a heading that's exactly the name wins over looser matches" with scenarios {
+  table = "sample,from,to,Au(+),Au(-),Au\nS1,0,1,40,2,3.5\nS2,1,3,9,1.5,2\n"
+  stdout = """
+    New method: 1 stretch, score 4.50
+    Old method: 1 stretch, score 4.50
+
+    From    To  Length  Grade  Waste  Score
+    0.00  3.00    3.00  2.500   0.00   4.50
+
+    The methods agree.
+
+    """
+  expect run_on(table, "--cutoff 1 --grade Au --one-hole") == CommandResult { stdout }
+}
+
+test "one column can't serve as two" with scenarios {
+  (option, message) = each(
+    ("--grade to", "column 3 ('to') can't be both to and grade"),
+    ("--grade hole", "column 1 ('hole') can't be both hole and grade"),
+    ("--hole from", "column 2 ('from') can't be both hole and from"),
+  )
+  expect run_on("hole,from,to,grade\nA,0,1,0.1\nA,1,2,0.2\n", "--cutoff 1 {option}")
+    == CommandResult { exit_code: 1, stderr: "best-intervals: line 1: {message}\n" }
+}
+
+test "a blank heading matches no name" with scenarios {
+  option = each("--grade", "--hole")
+  (name, message) = each(("_", "no column is named _"), ("", "a blank name matches no column"))
+  expect run_on(",hole,from,to,grade\n7,A,0,1,0.1\n", "--cutoff 1 {option}={name}")
+    == CommandResult { exit_code: 1, stderr: "best-intervals: line 1: {message}\n" }
+}
+
 test "a re-assay replaces a reading that's above the range, in either order" with scenarios {
   (rows, note) = each(
     ("A,1,2,>10\nA,1,2,85.2\n", "line 3: repeats line 4"),
