@@ -5,7 +5,7 @@ import re
 import sys
 import unittest
 from decimal import Decimal
-from itertools import combinations, permutations, product
+from itertools import combinations, combinations_with_replacement, permutations, product
 from pathlib import Path
 from string import ascii_uppercase
 
@@ -53,6 +53,30 @@ def repeats_of_one_core():
                 yield HEADER + "".join(f"0,1,{cell}\n" for cell in cells), assays
 
 
+# The headings in a group differ only in case and punctuation.
+ALIKE = [["hole"], ["dhid"], ["from"], ["to"], ["Au", "au", "Au(-)"], ["DDH", "d_d_h"], ["-", "_"]]
+
+
+def columns_meant(header, grade_name, hole_name, is_one_hole):
+    """Returns where the hole, from, to and grade are, or None if the table has to be refused."""
+
+    def among(headings):
+        return [at for at, heading in enumerate(header) if heading and heading in headings]
+
+    def named(name):
+        return among([name]) or among([h for group in ALIKE if name in group for h in group])
+
+    holes = among(HOLE_HEADINGS) if hole_name is None else named(hole_name)
+    if not holes and hole_name is None and (is_one_hole or len(header) == 3):
+        holes = [None]
+
+    found = [holes, among(FROM_HEADINGS), among(TO_HEADINGS), named(grade_name)]
+    if any(len(columns) != 1 for columns in found):
+        return None
+    columns = [column for [column] in found]
+    return columns if len(set(columns)) == 4 else None
+
+
 def lines_named_in(notes):
     """A note is about its own line, and about any range of lines that it names."""
     lines = {note.line for note in notes}
@@ -90,6 +114,26 @@ class Cleaning(unittest.TestCase):
             for columns in permutations([(hole, "A"), (top, "1"), (bottom, "2"), ("grade", "3")]):
                 text = "".join(",".join(row) + "\n" for row in zip(*columns))
                 self.assertEqual(clean(text), ({"A": [sample(2, 1, 2, 3)]}, []), text)
+
+    def test_each_value_comes_from_the_one_column_that_was_meant(self):
+        """Each cell is a number that no other column has, so a wrong column shows."""
+        names = ["", *(heading for group in ALIKE for heading in group)]
+        choices = [*product([None, *names], [False]), (None, True)]
+        headers = [
+            [*others[:1], "from", *others[1:2], "to", *others[2:]]
+            for size in range(4)
+            for others in combinations_with_replacement(names, size)
+        ]
+        for header, grade_name, (hole_name, is_one_hole) in product(headers, names, choices):
+            text = f"{','.join(header)}\n{','.join(map(str, range(len(header))))}\n"
+            case = (text, grade_name, hole_name, is_one_hole)
+            if columns := columns_meant(header, grade_name, hole_name, is_one_hole):
+                hole, *numbers = columns
+                name = "" if hole is None else str(hole)
+                self.assertEqual(clean(*case), ({name: [sample(2, *numbers)]}, []), case)
+            else:
+                with self.assertRaisesRegex(TableError, "^line 1: ", msg=case):
+                    clean(*case)
 
     def test_other_columns_are_ignored(self):
         text = "sample_id,hole_type,from,to,total,grade,grade_2\nS1,RC,1,2,9,3,high\n"
