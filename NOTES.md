@@ -5,9 +5,6 @@
   but the report is still printed, since a sound table can look the same.
 - **Is a small negative grade missing core?** Some databases write `-0.01` for `<0.01`. It's taken
   as no assay, like `-99`, so no stretch can cross it. It could count as 0.
-- **Should `--grade` be stricter?** It accepts `to`, `hole` or a blank heading, and `Au` matches
-  `Au(-)`, all without a note. If a table has both of those, neither can be chosen. An exact heading
-  could be preferred, and the others refused.
 - **Should a stretch cost something?** The spec asks for "a few stretches", but scores only the
   metal above cutoff. So the best selection leaves out any waste that it can, and only
   `--min-length` keeps the stretches few. A charge for each stretch would join more of them, but the
@@ -42,11 +39,15 @@ Cleaning:
 - Headings match whatever their case, spaces, underscores, hyphens and parentheses. The hole may
   also be `hole_id`, `hole_name`, `drillhole`, `dhid` or `bhid`, and the depths `depth_from` or
   `from_m`, and `depth_to` or `to_m`. Other columns are ignored.
+- For `--hole` and `--grade`, even when that's left as `grade`, a heading that's exactly the name
+  wins over looser matches. Two exact matches refuse the table, and so do two loose ones with no
+  exact one. A blank heading matches no name, and a blank name no heading.
+- The table is refused if one column would serve as two of hole, from, to and grade.
 - With `--hole`, the usual hole headings are ordinary columns, and the table is refused if no column
   matches.
 - With no hole column, a table of just the depths and the grade is one hole. Any other column, even
-  an empty one, refuses it unless `--one-hole` is given. That option changes nothing for a table that
-  has a hole column.
+  an empty one, refuses it unless `--one-hole` is given. That option changes nothing for a table
+  that has a hole column.
 - Holes' names are compared exactly, and holes are reported in the order that they first appear,
   even those with no assays or no ore.
 - A reading out of range counts as the least that it could be: `<0.01` is 0, and `>10` is 10.

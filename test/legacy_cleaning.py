@@ -115,6 +115,10 @@ class Cleaning(unittest.TestCase):
                 text = "".join(",".join(row) + "\n" for row in zip(*columns))
                 self.assertEqual(clean(text), ({"A": [sample(2, 1, 2, 3)]}, []), text)
 
+    def test_an_exact_heading_wins_for_the_default_grade_too(self):
+        text = "hole,from,to,Grade,grade\nA,0,1,9,2\n"
+        self.assertEqual(clean(text), ({"A": [sample(2, 0, 1, 2)]}, []))
+
     def test_each_value_comes_from_the_one_column_that_was_meant(self):
         """Each cell is a number that no other column has, so a wrong column shows."""
         names = ["", *(heading for group in ALIKE for heading in group)]
@@ -297,7 +301,8 @@ class Cleaning(unittest.TestCase):
     def test_bad_headers_are_refused(self):
         self.assert_refused("\n", "line 1: the table is empty")
         self.assert_refused("from,to,au\n", "line 1: no column is named grade")
-        self.assert_refused("from,to,grade,Grade\n", "line 1: more than one column is named grade")
+        for grades in ["grade,grade", "Grade,GRADE"]:
+            self.assert_refused(f"from,to,{grades}", "line 1: more than one column is named grade")
         self.assertRaisesRegex(TableError, "more than one", clean, "hole,bhid,from,to,grade\n")
 
 

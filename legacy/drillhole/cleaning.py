@@ -4,7 +4,7 @@ import csv
 import io
 import re
 from decimal import Decimal
-from itertools import groupby, pairwise
+from itertools import combinations, groupby, pairwise
 from typing import NamedTuple
 
 HOLE_HEADINGS = ("hole", "hole_id", "hole_name", "drillhole", "dhid", "bhid")
@@ -55,14 +55,7 @@ def clean(text, grade_heading="grade", hole_heading=None, is_one_hole=False):
     if header is None:
         raise TableError(header_line, "the table is empty")
 
-    if hole_heading is None:
-        hole_column = _column(header_line, header, HOLE_HEADINGS, is_required=False)
-    else:
-        hole_column = _column(header_line, header, (hole_heading,))
-    columns = [
-        _column(header_line, header, names)
-        for names in (FROM_HEADINGS, TO_HEADINGS, (grade_heading,))
-    ]
+    hole_column, *columns = _columns(header_line, header, grade_heading, hole_heading)
 
     # Any other column might name the holes, under a heading that isn't known here.
     if hole_column is None and len(header) > len(columns) and not is_one_hole:
@@ -119,9 +112,36 @@ def _heading_key(heading):
     return re.sub(r"[\s_()-]", "", heading).lower()
 
 
+def _columns(line, header, grade_heading, hole_heading):
+    """Returns the positions of the hole, from, to and grade. The hole's may be None."""
+    if hole_heading is None:
+        hole_column = _column(line, header, HOLE_HEADINGS, is_required=False)
+    else:
+        hole_column = _named_column(line, header, hole_heading)
+
+    columns = {
+        "hole": hole_column,
+        "from": _column(line, header, FROM_HEADINGS),
+        "to": _column(line, header, TO_HEADINGS),
+        "grade": _named_column(line, header, grade_heading),
+    }
+    for first, second in combinations(columns, 2):
+        if (at := columns[first]) == columns[second]:
+            message = f"column {at + 1} ({header[at]!r}) can't be both {first} and {second}"
+            raise TableError(line, message)
+    return list(columns.values())
+
+
+def _named_column(line, header, name):
+    """Finds a column that the user named. An exact heading wins over looser matches."""
+    if not name.strip():
+        raise TableError(line, "a blank name matches no column")
+    return header.index(name) if header.count(name) == 1 else _column(line, header, (name,))
+
+
 def _column(line, header, names, is_required=True):
     keys = {_heading_key(name) for name in names}
-    found = [column for column, heading in enumerate(header) if _heading_key(heading) in keys]
+    found = [at for at, heading in enumerate(header) if heading and _heading_key(heading) in keys]
     if len(found) > 1:
         raise TableError(line, f"more than one column is named {' or '.join(names)}")
     if not found and is_required:
