@@ -1,24 +1,7 @@
 # Notes
 
 ## Open questions
-- **Should a table with stray quotes be refused?** Rows between two of them are lost. That's noted,
-  but the report is still printed, since a sound table can look the same.
-- **Is a small negative grade missing core?** Some databases write `-0.01` for `<0.01`. It's taken
-  as no assay, like `-99`, so no stretch can cross it. It could count as 0.
-- **Should a stretch cost something?** The spec asks for "a few stretches", but scores only the
-  metal above cutoff. So the best selection leaves out any waste that it can, and only
-  `--min-length` keeps the stretches few. A charge for each stretch would join more of them, but the
-  score could then fall below the old selection's, so there is none.
-- **Which waste limits?** The spec names none. There are the two usual ones: the total length of
-  waste in a stretch, and the length of one unbroken run of it.
-- **May two stretches touch?** They may, since they don't overlap. Each keeps the limits by itself,
-  so waste at the foot of one and the head of the next counts as two runs. With a cutoff of 1,
-  `--min-length 2` and `--max-waste-run 1`, meters of grade 9, 0, 0 and 9 are all reported.
-- **Should a number that's never used be refused for its size?** The limits on numbers below are
-  only applied to the samples that are kept. So a repeat with a grade of `1e99`, or a row with no
-  assay and a depth of ten places, is left out with its note, and the table is accepted.
-- **Should floating-point noise be rounded off?** One kept number such as `1.2000000000000002`
-  refuses the table. It could be rounded to 9 places, with a note.
+None.
 
 ## Rules that must always hold
 1. No piece of core is reported twice: stretches never overlap.
@@ -52,11 +35,12 @@ Cleaning:
   even those with no assays or no ore.
 - A reading out of range counts as the least that it could be: `<0.01` is 0, and `>10` is 10.
 - A grade that's blank, negative, `-`, NA, N/A, NaN, NULL, NS, NR, IS, LC or LNR is no assay. That
-  core is missing, as is any gap between samples, however small.
+  core is missing, as is any gap between samples, however small. Every negative grade is no assay,
+  `-0.01` too.
 - A row with neither depth is a control sample, and is left out, along with the hole's name on it.
   Blank rows are skipped.
-- A quoted cell may span lines, and is then noted. Two stray quotes, such as ditto marks, read the
-  same way, and the rows between them are lost.
+- A quoted cell may span lines, and is then noted, and the table is accepted. Two stray quotes, such
+  as ditto marks, read the same way, so the rows between them are lost or mixed.
 - Of rows with the same hole and depths, the first assay that isn't a `>` reading stands, even if
   it's below that reading, or is a `<` reading. If all are `>` readings, the highest stands, and of
   equal ones the first.
@@ -65,9 +49,18 @@ Cleaning:
 - Any other overlap refuses the whole table, even with a row that has no assay. So does an
   unreadable number, a negative depth, a `to` that isn't past its `from`, a blank hole name or a row
   with the wrong number of cells.
-- Numbers go up to a billion, with up to 9 decimal places. Others are refused, and never rounded.
+- A kept sample's numbers go up to a billion, with up to 9 decimal places. Others are refused and
+  never rounded, even floating-point noise such as `1.2000000000000002`. A number that's never used,
+  such as a repeat's grade of `1e99`, isn't refused for its size.
 
 Selecting:
+- A stretch has no charge. So the best selection leaves out any waste that it can, and only
+  `--min-length` keeps the stretches few.
+- There are two waste limits: the total length of waste in a stretch, and the length of one unbroken
+  run of it.
+- Stretches may touch. Each keeps the limits by itself, so waste at the foot of one and the head of
+  the next counts as two runs. With a cutoff of 1, `--min-length 2` and `--max-waste-run 1`, meters
+  of grade 9, 0, 0 and 9 are all reported.
 - A sample exactly at the cutoff isn't waste, and a stretch exactly at a limit keeps it.
 - A stretch may begin or end in waste to reach the minimum length.
 - Of selections with the same score, the one that covers the most core wins, and then the one with

@@ -43,7 +43,14 @@ grade exceeds the cutoff. Lengths and grades are in the table's own units.
 The table is UTF-8 CSV with the columns `from`, `to` and the grade, and `hole` if it has several
 holes. A table with no hole column is refused if it has any other column, which might name the
 holes, until you give `--hole` or `--one-hole`. Rows may be in any order. Each row that cleaning
-changes or leaves out is noted on standard error. NOTES.md has the rules.
+changes or leaves out is noted on standard error. If the same core has several assays, the first
+that isn't a `>` reading stands, or else the highest `>` reading. NOTES.md has the rules.
+
+Two things to check in your table:
+- **Write a grade below detection as `<0.01`, and not as `-0.01`.** Every negative grade means that
+  there's no assay, so that core is missing and no stretch can cross it.
+- **Ditto marks (`"`) can lose or mix rows.** CSV reads everything between two of them as one cell.
+  A note names the lines that were joined, but the table is accepted and the report is printed.
 
 The exit code is 1 for a mistake in the table, 2 for a wrong option or an unreadable file, and 3 if
 the notes or the report couldn't be written, or the old selection broke the limits.
@@ -80,8 +87,10 @@ selection only if it breaks them.
 
 ## What's only tested
 - The cleaning, including that it notes each row that it drops or changes, and keeps each row in its
-  hole. Every no-assay code and heading in NOTES.md is tried, and so are unknown headings and stray
-  quotes.
+  hole. Every no-assay code and heading in NOTES.md is tried, and so are stray quotes.
+- Which columns are read, and that a table is refused if a column might hide its holes. Unknown,
+  blank, repeated and nearly equal headings are tried, and compared with a plain model.
+- Which of a core's assays stands, and the notes on the others, for up to four rows in every order.
 - Which stretches the old method chooses. It's compared with a plain model.
 - The options, the exit codes, and the choice among selections with equal scores.
 - The report's layout, how many places it shows, and that a difference is no wider than it needs.

@@ -302,6 +302,12 @@ test "each waste option sets its own limit" with scenarios {
     .starts_with("New method: {count},")
 }
 
+test "stretches may touch, and each keeps the waste limits by itself" with scenarios {
+  table = "from,to,grade\n0,1,9\n1,2,0\n2,3,0\n3,4,9\n"
+  expect run_on(table, "--cutoff 1 --min-length 2 --max-waste-run 1").stdout
+    .starts_with("New method: 2 stretches, score 14.00\n")
+}
+
 test "a table with only a header has nothing to report" with scenarios {
   expect run_on("from,to,grade\n", "--cutoff 1")
     == CommandResult { stdout: "The table has no samples.\n" }

@@ -19,8 +19,21 @@ test "the old module's refusal comes with its line" {
 }
 
 test "a number that can't be held exactly is refused, and not rounded" {
-  row = each("0,1,0.4999999999", "0,1.0000000001,1", "0,1000000000.1,1", "0,1,1e999")
+  row = each(
+    "0,1,0.4999999999",
+    "0,1,1.2000000000000002",
+    "0,1.0000000001,1",
+    "0,1000000000.1,1",
+    "0,1,1e999",
+  )
   expect SampleTable.read("from,to,grade\n{row}\n", Layout {}) fails BadTable { line: 2, .. }
+}
+
+test "a number that's never used isn't refused for its size" {
+  rows = each("0,1,2\n0,1,1e99\n", "0,1,>1e99\n0,1,2\n", "0,1,2\n1,2.0000000001,NS\n")
+  cleaned = SampleTable.read("from,to,grade\n{rows}", Layout {})
+  expect cleaned.holes[0].samples == [Sample { from: 0, to: 1, grade: 2 }]
+  expect cleaned.notes.size == 1
 }
 
 test "the largest and the finest numbers are accepted" {
