@@ -4,18 +4,23 @@
 None.
 
 ## Rules that must always hold
-1. No piece of core is reported twice: stretches never overlap.
+1. No piece of core is reported twice: stretches never overlap, and nor do parts. Showing a part
+   under its stretch doesn't count as twice.
 2. A stretch is made of whole samples, and never bridges missing core.
 3. Every stretch meets the cutoff when it's recomputed exactly from its samples.
 4. Every stretch is at least the minimum length, and keeps both waste limits.
-5. No selection under the same limits has more metal above cutoff, so the score is never below the
-   old selection's.
+5. No selection under the same limits, `--max-stretches` among them, has more metal above cutoff, so
+   the score is never below the old selection's.
 6. A reported grade is never higher than the true one, and never reads as below the cutoff.
 7. No sample is dropped or changed without a word.
 8. A table with a column that might name its holes is never read as one hole, unless the user says
    so.
 9. A `>` reading never stands where the same core has another kind of assay, whatever the order of
    the rows.
+10. A hole never has more stretches than `--max-stretches` allows.
+11. A part is whole samples inside its own stretch, and meets the `--including` grade when it's
+    recomputed exactly. Its reported grade is never above the true one, or below that grade.
+12. A hole's gains add up to exactly its new total minus its old.
 
 ## Other rules
 Cleaning:
@@ -55,7 +60,9 @@ Cleaning:
 
 Selecting:
 - A stretch has no charge. So the best selection leaves out any waste that it can, and only
-  `--min-length` keeps the stretches few.
+  `--min-length` and `--max-stretches` keep the stretches few.
+- A hole that would have no more than `--max-stretches` without that option keeps those very
+  stretches. In any other, the new method may join pieces across waste, or leave ore out.
 - There are two waste limits: the total length of waste in a stretch, and the length of one unbroken
   run of it.
 - Stretches may touch. Each keeps the limits by itself, so waste at the foot of one and the head of
@@ -63,16 +70,32 @@ Selecting:
   of grade 9, 0, 0 and 9 are all reported.
 - A sample exactly at the cutoff isn't waste, and a stretch exactly at a limit keeps it.
 - A stretch may begin or end in waste to reach the minimum length.
-- Of selections with the same score, the one that covers the most core wins, and then the one with
-  the fewest stretches.
+- Of selections with the same score, the one that covers the most core wins, then the one with the
+  fewest stretches, and then the one whose last stretch ends shallower. If those end together, the
+  stretches before them decide in the same way, and so on up the hole.
 - The old method starts at the richest unused sample, and adds the richer neighbor while the cutoff
   and the waste limits hold. It then trims waste that the minimum length doesn't need from the ends.
   A stretch that's too short is dropped, and its core isn't used again. It trims the poorer end
   first, and of two equal samples it prefers the shallower.
+- With `--max-stretches N`, the old method grows its stretches in the same way, and keeps the N with
+  the highest scores, the shallower of equal ones. Its total and the differences are of those alone.
+- A stretch's parts are what the new method would select if that stretch were a whole hole, with the
+  `--including` grade as the cutoff and no minimum length. Both waste limits apply, with waste being
+  core below that grade. So does `--max-stretches`, to each stretch's parts by themselves.
+- Parts don't count toward a hole's `--max-stretches`, and change no stretch, total or difference.
 
 Reporting:
 - If the cleaning's notes can't be written to standard error, nothing is reported.
 - Depths, lengths and scores are exact. Grades are rounded down to 3 places, or to one more than the
   cutoff has if that's finer, up to 9.
 - A difference is a group of overlapping stretches on which the methods disagree. Its gain is the new
-  score there minus the old, and is 0 if they tie.
+  score there minus the old, and is 0 if they tie. It can be negative only with `--max-stretches`,
+  and is then written as in `-1.00`.
+- If the new method would have more stretches without `--max-stretches`, a line under the old
+  method's total gives that count and score. There's no such line for what the old method gave up.
+- Parts follow their stretch in the first table, in depth order, and one that's the whole stretch
+  isn't shown. Only a table with a part has the first column, which has no heading and says
+  `including` on a part's row. That row ends after its grade.
+- A part's grade is rounded down as a stretch's would be with the `--including` grade as the cutoff.
+  A column shows the same number of places all the way down, so a grade that was rounded to fewer
+  places than another is filled out with zeros.
