@@ -9,11 +9,20 @@ const least_grade_places = 3
 
 // A number that's written exactly, and is `units` divided by 10 to the power of `scale`.
 pub type Figure { pub readonly units: i128, pub readonly scale: Int, least_places: Int }
-  where @units >= 0 and 1 <= @least_places <= @scale <= 18
+  where 1 <= @least_places <= @scale <= 18
 
-// What a reader takes the text for, in units of that many decimal places. It's none unless the text
-// is digits, a point and more digits, with no more places than that.
+// What a reader takes the text for, in units of that many decimal places. A number below zero
+// begins with a minus sign, and no other does.
 pub spec fn number_in(text: [u8], scale: Int) -> Int? {
+  opaque
+
+  if text.first() != '-' { return unsigned_number_in(text, scale) }
+  magnitude = try unsigned_number_in(text[1..], scale)
+  if magnitude > 0 { -magnitude } else { none }
+}
+
+// It's none unless the text is digits, a point and more digits, with no more places than the scale.
+spec fn unsigned_number_in(text: [u8], scale: Int) -> Int? {
   opaque
 
   point = try text.find_where(byte => byte == '.')
@@ -30,8 +39,6 @@ spec fn are_digits(text: [u8]) -> Bool {
 pub fn Figure.of_measure(units: Int) -> Figure { Figure { units, scale: places, least_places } }
 
 pub fn Figure.of_score(score: Metal) -> Figure {
-  proved require score >= 0
-
   Figure { units: score, scale: 2 * places, least_places }
 }
 
@@ -74,13 +81,13 @@ fn places_in(units: i128, scale: Int) -> Int {
 
 // Whether nothing is lost by writing it with this many places.
 spec fn Figure.fits(self, shown: Int) -> Bool {
-  1 <= shown <= @scale and @units % pow10(@scale - shown) == 0
+  1 <= shown <= @scale and @units.abs() % pow10(@scale - shown) == 0
 }
 
 fn Figure.places_needed(self) -> Int {
   claim 1 <= result <= @scale and every shown in result..=@scale { @fits(shown) }
 
-  needed = places_in(@units, @scale)
+  needed = places_in(@units.abs(), @scale)
   prove every shown in max(needed, 1)..=@scale { @fits(shown) }
 
   max(needed, @least_places)
@@ -90,11 +97,12 @@ fn Figure.to_places(self, shown: Int) -> Text {
   proved require @fits(shown)
   claim number_in(result.bytes, @scale) == @units
 
-  digits = @units.text().pad_start(@scale + 1, '0')
+  sign = if @units < 0 { "-" } else { "" }
+  digits = @units.abs().text().pad_start(@scale + 1, '0')
   point = digits.size - @scale
-  proof padded_digits(@units, @scale + 1)
+  proof padded_digits(@units.abs(), @scale + 1)
   proof point_reads_back(digits.bytes, @scale, shown)
-  "{digits[..point]}.{digits[point..point + shown]}"
+  "{sign}{digits[..point]}.{digits[point..point + shown]}"
 }
 
 pub Figure is Shown {

@@ -17,6 +17,12 @@ test "a column has the places that its finest figure needs" {
   expect column([Figure.of_measure(one), Figure.of_measure(1_524_000_000)]) == ["1.000", "1.524"]
 }
 
+test "a score below zero has a minus sign, however small it is" {
+  scores: List<Metal> = [-1_000_000_000_000_000_000, -125_000_000_000_000_000, 0]
+  expect column(scores.map(Figure.of_score)) == ["-1.000", "-0.125", "0.000"]
+  expect Figure.of_score(-1).text() == "-0.000000000000000001"
+}
+
 test "a grade is rounded down, but never to below the cutoff" {
   expect grade_of(2, cutoff: 0.5) == "0.666"
   expect grade_of(1, cutoff: 0.3333) == "0.33333"

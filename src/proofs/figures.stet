@@ -37,7 +37,7 @@ proof fn point_reads_back(digits: [u8], scale: Int, shown: Int) {
   spec point = digits.size - scale
   spec whole = digits[..point]
   spec fraction = digits[point..point + shown]
-  claim number_in(whole + ['.'] + fraction, scale) == value_of_digits(digits, 10)
+  claim unsigned_number_in(whole + ['.'] + fraction, scale) == value_of_digits(digits, 10)
 
   spec rest = digits[point + shown..]
   spec text = whole + ['.'] + fraction
