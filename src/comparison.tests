@@ -21,6 +21,14 @@ test "an old selection that breaks the limits is refused" {
   expect Comparison(hole_with("5 5 x 5 0"), Limits { cutoff: 1 }) fails GreedyBrokeLimits {}
 }
 
+test "an old selection with too many stretches is refused" {
+  OldModule.grow.answer_next(stretches_at([(0, 1), (1, 2)]))
+  expect Comparison(hole_with("5 x 5"), Limits {
+    cutoff: 1,
+    max_stretches: 1,
+  }) fails GreedyBrokeLimits {}
+}
+
 test "the old module keeps the limits, and never wins" (pieces: List<Piece>, small: SmallLimits) {
   (samples, limits) = (hole_of(pieces), small.limits())
   comparison = Comparison(samples, limits)
@@ -30,12 +38,12 @@ test "the old module keeps the limits, and never wins" (pieces: List<Piece>, sma
 }
 
 test "the old module selects as NOTES.md says" (pieces: List<Piece>, small: SmallLimits) {
-  (samples, limits) = (hole_of(pieces), small.limits())
+  (samples, limits) = (hole_of(pieces), small.limits(cap: each(none, 1, 3)))
   expect Comparison(samples, limits).greedy == model.old_selection(samples, limits)
 }
 
 test "the old module breaks ties as NOTES.md says, in every hole of five samples" {
-  limits = each(model.tight_limits)
+  limits = Limits { ..each(model.tight_limits), max_stretches: each(none, 1) }
   for samples in model.holes_of_five() {
     expect Comparison(samples, limits).greedy == model.old_selection(samples, limits)
   }

@@ -5,6 +5,7 @@ import ./samples { Measure, Number, Sample, Samples }
 // The ranges are narrow, so that ties and values exactly at a limit are common.
 pub type Small = Int where 0 <= it <= 6
 pub type Thickness = Int where 1 <= it <= 3
+pub type SmallCap = Int where 1 <= it <= 3
 pub data Piece { length: Thickness, grade: Small, skipped: Small }
 pub data SmallLimits { cutoff: Small, min_length: Small, max_waste: Small?, max_waste_run: Small? }
 
@@ -23,12 +24,13 @@ pub fn hole_of(pieces: [Piece]) -> Samples {
   samples
 }
 
-pub fn SmallLimits.limits(self) -> Limits {
+pub fn SmallLimits.limits(self, cap: SmallCap? = none) -> Limits {
   Limits {
     cutoff: tenths(@cutoff),
     min_length: tenths(@min_length),
     max_waste: @max_waste.map(tenths),
     max_waste_run: @max_waste_run.map(tenths),
+    max_stretches: cap,
   }
 }
 
@@ -115,7 +117,11 @@ pub fn old_selection(samples: [Sample], limits: Limits) -> List<Stretch> {
     if is_reportable(samples[stretch.start..stretch.end], limits) { stretches.push(stretch) }
   }
 
-  stretches.sorted_by(stretch => stretch.start)
+  ranked = stretches.sorted_by(stretch => {
+    (-score(samples[stretch.start..stretch.end], limits), stretch.start)
+  })
+
+  ranked.first_items(limits.max_stretches else ranked.size).sorted_by(stretch => stretch.start)
 }
 
 fn grown(samples: [Sample], limits: Limits, is_used: [Bool], seed: Size) -> Stretch {

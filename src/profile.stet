@@ -149,10 +149,12 @@ pub fn Profile.allows(self, stretch: Stretch) -> Bool {
     and @score(stretch) >= 0
 }
 
-// Whether the stretches are all allowed, and follow each other down the hole with no overlap.
+// Whether the stretches are few enough, are all allowed, and follow each other down the hole with
+// no overlap.
 pub fn Profile.allows_all(self, stretches: [Stretch]) -> Bool {
   claim result == rules.is_selection(@samples, @limits, stretches)
 
-  stretches.all(stretch => @allows(stretch))
+  (@limits.max_stretches is not some(most) or stretches.size <= most)
+    and stretches.all(stretch => @allows(stretch))
     and every at in 1..stretches.size { stretches[at - 1].end <= stretches[at].start }
 }

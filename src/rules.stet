@@ -3,12 +3,15 @@ part proofs/rules
 
 import ./samples { Measure, Sample, Samples }
 
-// Waste is core whose grade is below the cutoff. A waste limit of none allows any amount.
+pub type StretchCount = Int where 1 <= it <= 100, "must be a whole number from 1 to 100"
+
+// Waste is core whose grade is below the cutoff. A limit of none allows any amount.
 pub data Limits {
   cutoff: Measure,
   min_length: Measure = 0,
   max_waste: Measure? = none,
   max_waste_run: Measure? = none,
+  max_stretches: StretchCount? = none,  // The cap on one hole's stretches.
 }
 
 // The slice `start..end` of a hole's samples, so it can't split one.
@@ -73,9 +76,18 @@ pub spec fn is_allowed(samples: [Sample], limits: Limits, stretch: Stretch) -> B
     and score_of(samples[stretch.start..stretch.end], limits.cutoff) >= 0
 }
 
-pub spec fn is_selection(samples: [Sample], limits: Limits, stretches: [Stretch]) -> Bool {
+// Whether the stretches keep every limit except the cap on their number.
+pub spec fn is_uncapped_selection(samples: [Sample], limits: Limits, stretches: [Stretch]) -> Bool {
   (every stretch in stretches { is_allowed(samples, limits, stretch) })
     and every at in 1..stretches.size { stretches[at - 1].end <= stretches[at].start }
+}
+
+pub spec fn is_within_cap(count: Int, limits: Limits) -> Bool {
+  if limits.max_stretches is some(most) { count <= most } else { true }
+}
+
+pub spec fn is_selection(samples: [Sample], limits: Limits, stretches: [Stretch]) -> Bool {
+  is_uncapped_selection(samples, limits, stretches) and is_within_cap(stretches.size, limits)
 }
 
 pub spec fn stretch_score(samples: [Sample], cutoff: Measure, stretch: Stretch) -> Int {

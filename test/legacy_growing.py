@@ -49,5 +49,15 @@ class Growing(unittest.TestCase):
     def test_it_does_not_round(self):
         self.assertEqual(grown("1." + "9" * 40 + " 0", min_length=2), [])
 
+    def test_a_cap_keeps_the_highest_scores_in_depth_order(self):
+        self.assertEqual(grown("4 x 2 x 3 3 3", max_stretches=1), [(2, 5)])
+        self.assertEqual(grown("4 x 2 x 3 3 3", max_stretches=2), [(0, 1), (2, 5)])
+
+    def test_a_cap_keeps_the_shallower_of_equal_scores(self):
+        self.assertEqual(grown("2 2 x 3", max_stretches=1), [(0, 2)])
+
+    def test_a_cap_does_not_round_the_scores(self):
+        self.assertEqual(grown("2 x 2." + "0" * 40 + "1", max_stretches=1), [(1, 2)])
+
 
 unittest.main()

@@ -5,12 +5,13 @@ from typing import NamedTuple
 
 
 class Limits(NamedTuple):
-    """Waste is core below the cutoff. A waste limit of None allows any amount."""
+    """Waste is core below the cutoff. A limit of None allows any amount."""
 
     cutoff: Decimal
     min_length: Decimal = Decimal(0)
     max_waste: Decimal | None = None
     max_waste_run: Decimal | None = None
+    max_stretches: int | None = None
 
 
 def grow(samples, limits):
@@ -36,11 +37,20 @@ def grow(samples, limits):
             if _length(start, end, samples) >= limits.min_length:
                 stretches.append((start, end))
 
+        if limits.max_stretches is not None:
+            stretches.sort(key=lambda stretch: (-_score(*stretch, samples, limits), stretch))
+            del stretches[limits.max_stretches :]
+
     return sorted(stretches)
 
 
 def _length(start, end, samples):
     return samples[end - 1].bottom - samples[start].top
+
+
+def _score(start, end, samples, limits):
+    core = samples[start:end]
+    return sum((sample.bottom - sample.top) * (sample.grade - limits.cutoff) for sample in core)
 
 
 def _is_within(length, limit):
