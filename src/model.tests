@@ -92,19 +92,37 @@ pub fn is_reportable(core: [Sample], limits: Limits) -> Bool {
   length(core) >= limits.min_length.units and score(core, limits) >= 0
 }
 
-// Tries every selection, and returns the greatest score, then length, then minus the count.
-pub fn best_by_search(samples: [Sample], limits: Limits) -> (i128, Int, Int) {
-  if samples.is_empty() { return (0, 0, 0) }
-  var greatest = best_by_search(samples[1..], limits)
-  for end in 1..=samples.size {
-    core = samples[..end]
-    if not is_reportable(core, limits) { continue }
-    (rest_score, rest_length, minus_count) = best_by_search(samples[end..], limits)
-    merit = (rest_score + score(core, limits), rest_length + length(core), minus_count - 1)
-    if merit > greatest { greatest = merit }
+pub fn total(samples: [Sample], limits: Limits, stretches: [Stretch]) -> i128 {
+  stretches.sum(stretch => score(samples[stretch.start..stretch.end], limits))
+}
+
+// Tries every selection. The greatest score wins, then the most core, then the fewest stretches,
+// and then the shallowest ends, from the last stretch up.
+pub fn best_by_search(samples: [Sample], limits: Limits) -> List<Stretch> {
+  cap = limits.max_stretches else samples.size
+  selections_above(samples, limits, samples.size, cap).max_by(stretches => {
+    core = stretches.sum(stretch => length(samples[stretch.start..stretch.end]))
+    minus_ends = stretches.reversed().map(stretch => -stretch.end)
+    (total(samples, limits, stretches), core, -stretches.size, minus_ends)
+  }) else panic("the empty selection is always allowed")
+}
+
+fn selections_above(
+  samples: [Sample],
+  limits: Limits,
+  end: Size,
+  cap: Size,
+) -> List<List<Stretch>> {
+  if end == 0 or cap == 0 { return [[]] }
+  var selections = selections_above(samples, limits, end - 1, cap)
+  for start in 0..end {
+    if not is_reportable(samples[start..end], limits) { continue }
+    for above in selections_above(samples, limits, start, cap - 1) {
+      selections.push(above + [Stretch { start, end }])
+    }
   }
 
-  greatest
+  selections
 }
 
 // The old method as NOTES.md describes it, which judges the whole stretch again at each step.

@@ -1,6 +1,6 @@
 // Checks every word of a hole's printed report against the plain model.
 import decimal
-import ./model
+import ./model { total }
 import ./rules { Limits, Stretch }
 import ./samples { Number, Sample }
 
@@ -10,14 +10,7 @@ const stretch_headings = "From To Length Grade Waste Score"
 pub fn expect_report(text: Str, name: Str, samples: [Sample], limits: Limits) {
   lines = text.lines().filter(line => not line.is_empty()).map(without_padding)
 
-  // Several selections can tie for the best, so the one that was printed is judged.
-  best = printed_selection(lines, samples)
-  cores = best.map(stretch => samples[stretch.start..stretch.end])
-  expect cores.all(core => model.is_reportable(core, limits))
-  expect every at in 1..best.size { best[at - 1].end <= best[at].start }
-  expect (total(samples, limits, best), cores.sum(core => model.length(core)), -best.size)
-    == model.best_by_search(samples, limits)
-
+  best = model.best_by_search(samples, limits)
   greedy = model.old_selection(samples, limits)
   var expected: List<Text> = if name.is_empty() { [] } else { ["Hole {name}"] }
   expected.push("New method: {summary(samples, limits, best)}")
@@ -39,20 +32,6 @@ fn without_padding(line: Str) -> Text {
   line.words().map(word => word.without_trailing_zeros()).join(" ")
 }
 
-fn printed_selection(lines: [Text], samples: [Sample]) -> List<Stretch> {
-  heading = lines.find(stretch_headings) else return []
-  var stretches = List<Stretch>()
-  for line in lines[heading + 1..] {
-    depths = line.words().filter_map(word => Number.read(word))
-    [from, to, ..] = depths else break
-    start = samples.find_where(sample => sample.from == from) else panic("no sample starts there")
-    last = samples.find_where(sample => sample.to == to) else panic("no sample ends there")
-    stretches.push(Stretch { start, end: last + 1 })
-  }
-
-  stretches
-}
-
 fn exact(units: i128, places: decimal.Places = 9) -> Text {
   decimal.text(units, places).without_trailing_zeros()
 }
@@ -61,10 +40,6 @@ fn rounded_down(grade_units: i128, cutoff: Number) -> Text {
   cutoff_places = (exact(cutoff.units).cut('.').1 else "").size
   places = (cutoff_places + 1).clamp(3, 9)
   exact(grade_units / Int.pow(10, 9 - places), places)
-}
-
-fn total(samples: [Sample], limits: Limits, stretches: [Stretch]) -> i128 {
-  stretches.sum(stretch => model.score(samples[stretch.start..stretch.end], limits))
 }
 
 fn summary(samples: [Sample], limits: Limits, stretches: [Stretch]) -> Text {

@@ -3,10 +3,16 @@
 // The best plan down to a boundary either leaves out the sample above that boundary, or ends there
 // with a stretch that's added to the best plan down to the stretch's start. The starts that the
 // limits allow form a window that slides down the hole, so the whole takes linear time.
+//
+// Under a cap, that's done once for each stretch that's allowed. Each pass adds its stretches to
+// the plans of the pass before, so it finds the best plans with up to one stretch more.
 part proofs/selection
 
 import ./profile { Profile }
-import ./rules { Limits, Metal, Stretch, is_allowed, is_selection, selection_score, stretch_score }
+import ./rules {
+  Limits, Metal, Stretch, StretchCount, is_allowed, is_selection, is_uncapped_selection,
+  selection_score, stretch_score,
+}
 import ./samples { Sample }
 import ./window { Window }
 
@@ -20,6 +26,12 @@ Merit is Ordered
 // last_start is where that stretch starts.
 data Plan { merit: Merit, last_start: Size? }
 
+const empty_plan = Plan { merit: Merit { score: 0, length: 0, minus_count: 0 }, last_start: none }
+
+// All that's kept of one pass under a cap. A hundred passes' whole plans would take too much
+// memory.
+data Pass { last_starts: List<Size?>, plans: ProofOnly<List<Plan>> }
+
 // Returns the best selection, in depth order.
 pub fn best_stretches(profile: Profile) -> List<Stretch> {
   spec samples = profile.samples
@@ -32,9 +44,33 @@ pub fn best_stretches(profile: Profile) -> List<Stretch> {
     }
   }
 
-  plans = best_plans(profile)
+  claim if rules.is_within_cap(best_uncapped(profile).size, limits) {
+    result == best_uncapped(profile)
+  }
+
+  uncapped = best_uncapped(profile)
+  if profile.limits.max_stretches is some(cap) and uncapped.size > cap {
+    return best_capped(profile, cap)
+  }
+
+  uncapped
+}
+
+// Returns what the best selection would be with no cap on the number of stretches.
+pub fn best_uncapped(profile: Profile) -> List<Stretch> {
+  spec samples = profile.samples
+  spec limits = profile.limits
+  claim is_uncapped_selection(samples, limits, result)
+  claim every other: List<Stretch> {
+    if is_uncapped_selection(samples, limits, other) {
+      selection_score(samples, limits.cutoff, other)
+        <= selection_score(samples, limits.cutoff, result)
+    }
+  }
+
+  plans = best_plans(profile, fewer: none)
   prove every other: List<Stretch> {
-    if is_selection(samples, limits, other) {
+    if is_uncapped_selection(samples, limits, other) {
       selection_score(samples, limits.cutoff, other) <= plans[samples.size].merit.score
     }
   } by {
@@ -44,32 +80,60 @@ pub fn best_stretches(profile: Profile) -> List<Stretch> {
   trace_back(profile, plans)
 }
 
-fn best_plans(profile: Profile) -> List<Plan> {
+fn best_capped(profile: Profile, cap: StretchCount) -> List<Stretch> {
+  spec samples = profile.samples
+  spec limits = profile.limits
+  claim is_uncapped_selection(samples, limits, result) and result.size <= cap
+  claim every other: List<Stretch> {
+    if is_uncapped_selection(samples, limits, other) and other.size <= cap {
+      selection_score(samples, limits.cutoff, other)
+        <= selection_score(samples, limits.cutoff, result)
+    }
+  }
+
+  // The pass at each position has plans of up to that many stretches.
+  var plans = List.filled(profile.samples.size + 1, empty_plan)
+  var passes: List<Pass> = [Pass(plans)]
+  for _ in 0..cap {
+    plans = best_plans(profile, fewer: plans)
+    passes.push(Pass(plans))
+  }
+
+  trace_passes(profile, passes)
+}
+
+fn Pass.new(plans: List<Plan>) -> Pass {
+  Pass { last_starts: plans.map(plan => plan.last_start), plans: proof_only(plans) }
+}
+
+// A stretch is added to the plans in `fewer`. If that's none, it's added to the very plans that are
+// being made, which can then have any number.
+fn best_plans(profile: Profile, fewer: [Plan]?) -> List<Plan> {
   claim result.size == profile.samples.size + 1
   claim are_best_plans(profile.samples, profile.limits, result)
 
-  var plans: List<Plan> = [
-    Plan { merit: Merit { score: 0, length: 0, minus_count: 0 }, last_start: none },
-  ]
+  var plans: List<Plan> = [empty_plan]
   var starts = Window<Merit>()
   for end in 1..profile.samples.size + 1 {
     invariant plans.size == end and are_best_plans(profile.samples, profile.limits, plans)
     invariant starts.values.size < end and are_starts(profile, plans, starts.values, end - 1)
 
+    bases = fewer else plans
     while starts.values.size < end {
       invariant starts.values.size <= end and are_starts(profile, plans, starts.values, end)
 
       start = starts.values.size
       if not profile.is_long_enough(Stretch { start, end }) { break }
-      starts.push(merit_as_start(profile, plans[start].merit, start))
+      starts.push(merit_as_start(profile, bases[start].merit, start))
     }
 
     proof window_has_allowed_starts(profile, plans, starts.values, end)
 
     // A stretch below the cutoff never wins here, since it does worse than leaving its samples out.
+    // Nor does one that only ties, so the plan whose last stretch ends shallower is kept.
     var plan = Plan { merit: plans[end - 1].merit, last_start: none }
     if starts.greatest_from(profile.earliest_starts[end]) is some(start) {
-      merit = merit_with(profile, plans[start].merit, Stretch { start, end })
+      merit = merit_with(profile, bases[start].merit, Stretch { start, end })
       if merit > plan.merit { plan = Plan { merit, last_start: start } }
     }
 
@@ -101,7 +165,7 @@ fn trace_back(profile: Profile, plans: [Plan]) -> List<Stretch> {
   spec samples = profile.samples
   spec limits = profile.limits
   proved require plans.size == samples.size + 1 and are_best_plans(samples, limits, plans)
-  claim is_selection(samples, limits, result)
+  claim is_uncapped_selection(samples, limits, result)
   claim selection_score(samples, limits.cutoff, result) == plans[samples.size].merit.score
 
   var stretches = List<Stretch>(), end = profile.samples.size
@@ -117,6 +181,23 @@ fn trace_back(profile: Profile, plans: [Plan]) -> List<Stretch> {
     if plans[end].last_start is some(start) {
       stretches.push(Stretch { start, end })
       end = start
+    } else {
+      end -= 1
+    }
+  }
+
+  stretches.reverse()
+  stretches
+}
+
+// Like trace_back, but what's above each stretch is in the pass before.
+fn trace_passes(profile: Profile, passes: [Pass]) -> List<Stretch> {
+  var stretches = List<Stretch>(), end = profile.samples.size, count = passes.size - 1
+  while end > 0 and count > 0 {
+    if passes[count].last_starts[end] is some(start) {
+      stretches.push(Stretch { start, end })
+      end = start
+      count -= 1
     } else {
       end -= 1
     }

@@ -1,4 +1,4 @@
-import ./model { Piece, SmallLimits, hole_of, hole_with, stretches_at }
+import ./model { Piece, SmallCap, SmallLimits, hole_of, hole_with, stretches_at }
 import ./rules { Limits }
 import ./samples { Sample }
 
@@ -38,18 +38,53 @@ test "the largest numbers don't overflow" {
   expect best_stretches(profile) == stretches_at([(0, 2)])
 }
 
-test "the selection is as good as the best of all" (pieces: List<Piece>, small: SmallLimits) {
-  (samples, limits) = (hole_of(pieces.first_items(9)), small.limits())
-  stretches = best_stretches(Profile(samples, limits))
+test "a cap joins pieces across waste, or leaves ore out" {
+  expect best("5 0 5 0 0 0 3", Limits { cutoff: 1, max_stretches: 2 })
+    == stretches_at([(0, 3), (6, 7)])
+  expect best("5 0 5 0 0 0 3", Limits { cutoff: 1, max_stretches: 1 }) == stretches_at([(0, 3)])
+}
 
-  var score: i128 = 0, length = 0, previous_end = 0
-  for stretch in stretches {
-    core = samples[stretch.start..stretch.end]
-    expect stretch.start >= previous_end and model.is_reportable(core, limits)
-    score += model.score(core, limits)
-    length += model.length(core)
-    previous_end = stretch.end
+test "a cap never makes a stretch bridge missing core or break a waste limit" {
+  (grades, limits) = each(
+    ("5 x 6", Limits { cutoff: 1 }),
+    ("5 0 6", Limits { cutoff: 1, max_waste: 0.9 }),
+    ("5 0 6", Limits { cutoff: 1, max_waste_run: 0.9 }),
+  )
+  size = hole_with(grades).size
+  expect best(grades, Limits { ..limits, max_stretches: 1 }) == stretches_at([(size - 1, size)])
+}
+
+test "of equal scores under a cap, the most core wins, and then the shallower end" {
+  expect best("3 x 2 2", Limits { cutoff: 1, max_stretches: 1 }) == stretches_at([(1, 3)])
+  expect best("3 x 3", Limits { cutoff: 1, max_stretches: 1 }) == stretches_at([(0, 1)])
+  expect best("3 x 3 x 9", Limits { cutoff: 1, max_stretches: 2 }) == stretches_at([(0, 1), (2, 3)])
+}
+
+test "the largest cap keeps the hundred best stretches" {
+  grades = List.filled_by(101, at => "{at + 2}").join(" x ")
+  expect best(grades, Limits { cutoff: 1, max_stretches: 100 })
+    == List.filled_by(100, at => Stretch { start: at + 1, end: at + 2 })
+}
+
+test "the selection is the best of all" (pieces: List<Piece>, small: SmallLimits) {
+  (samples, limits) = (hole_of(pieces.first_items(9)), small.limits(cap: each(none, 1, 2, 3)))
+  expect best_stretches(Profile(samples, limits)) == model.best_by_search(samples, limits)
+}
+
+test "ties are broken as NOTES.md says, in every hole of five samples" {
+  limits = Limits { ..each(model.tight_limits), max_stretches: each(none, 1, 2) }
+  for samples in model.holes_of_five() {
+    expect best_stretches(Profile(samples, limits)) == model.best_by_search(samples, limits)
   }
+}
 
-  expect (score, length, -stretches.size) == model.best_by_search(samples, limits)
+test "a hole that's within the cap keeps its very stretches" (
+  pieces: List<Piece>,
+  small: SmallLimits,
+  cap: SmallCap,
+) {
+  samples = hole_of(pieces)
+  uncapped = best_stretches(Profile(samples, small.limits()))
+  capped = best_stretches(Profile(samples, small.limits(cap)))
+  expect capped.size <= cap and (uncapped.size > cap or capped == uncapped)
 }

@@ -86,7 +86,7 @@ proof fn no_selection_beats_plan(
   end: Size,
 ) {
   require are_best_plans(samples, limits, plans) and end < plans.size
-  require is_selection(samples, limits, other)
+  require is_uncapped_selection(samples, limits, other)
   require other.size == 0 or other[other.size - 1].end <= end
   claim selection_score(samples, limits.cutoff, other) <= plans[end].merit.score
   decreases other.size
