@@ -2,7 +2,9 @@
 // its selection is checked against the limits here.
 import ./old_module { OldModule }
 import ./profile { Profile }
-import ./rules { Limits, Stretch, is_selection, is_unbeaten, selection_score }
+import ./rules {
+  Limits, Stretch, is_best_uncapped, is_selection, is_unbeaten, is_within_cap, selection_score,
+}
 import ./samples { Samples }
 import ./selection
 
@@ -10,12 +12,15 @@ pub type Comparison {
   pub readonly profile: Profile,
   pub readonly best: List<Stretch>,
   pub readonly greedy: List<Stretch>,
+  pub readonly uncapped: List<Stretch>,  // What the new method would select with no cap.
 }
   claim is_selection(@profile.samples, @profile.limits, @best)
   claim is_selection(@profile.samples, @profile.limits, @greedy)
   claim is_unbeaten(@profile.samples, @profile.limits, @best)
   claim selection_score(@profile.samples, @profile.limits.cutoff, @best)
     >= selection_score(@profile.samples, @profile.limits.cutoff, @greedy)
+  claim is_best_uncapped(@profile.samples, @profile.limits, @uncapped)
+  claim is_within_cap(@uncapped.size, @profile.limits) == (@best == @uncapped)
 
 pub data GreedyBrokeLimits {}
 
@@ -37,5 +42,6 @@ pub fn Comparison.new(samples: Samples, limits: Limits) -> Comparison {
   profile = Profile(samples, limits)
   if not profile.allows_all(greedy) { fail GreedyBrokeLimits {} }
   best = selection.best_stretches(profile)
-  Comparison { profile, best, greedy }
+  uncapped = if limits.max_stretches is none { best } else { selection.best_uncapped(profile) }
+  Comparison { profile, best, greedy, uncapped }
 }

@@ -30,7 +30,7 @@ test "an old selection with too many stretches is refused" {
 }
 
 test "the old module keeps the limits, and never wins" (pieces: List<Piece>, small: SmallLimits) {
-  (samples, limits) = (hole_of(pieces), small.limits())
+  (samples, limits) = (hole_of(pieces), small.limits(cap: each(none, 1, 3)))
   comparison = Comparison(samples, limits)
   expect comparison.greedy.all(s => model.is_reportable(samples[s.start..s.end], limits))
   expect comparison.best.sum(s => model.score(samples[s.start..s.end], limits))

@@ -101,6 +101,7 @@ fn first_group(best: [Stretch], greedy: [Stretch]) -> Difference {
 }
 
 // Otherwise, swapping in the old method's stretches there would improve on the best selection.
+// Under a cap, the swap might leave too many.
 pub proof fn gain_is_never_negative(
   samples: [Sample],
   limits: Limits,
@@ -108,7 +109,7 @@ pub proof fn gain_is_never_negative(
   greedy: [Stretch],
   found: Difference,
 ) {
-  require samples.size <= Size.max_items()
+  require samples.size <= Size.max_items() and limits.max_stretches is none
   require is_selection(samples, limits, best) and is_unbeaten(samples, limits, best)
   require is_selection(samples, limits, greedy) and is_difference(found, best, greedy)
   claim selection_score(samples, limits.cutoff, found.best)

@@ -1,5 +1,5 @@
 import ./comparison { Comparison }
-import ./model { Piece, SmallLimits, hole_of, stretches_at }
+import ./model { Piece, SmallCap, SmallLimits, hole_of, stretches_at }
 
 fn spans(best: [(Size, Size)], greedy: [(Size, Size)]) -> List<(Size, Size)> {
   between(stretches_at(best), stretches_at(greedy)).map(found => (found.span.start, found.span.end))
@@ -27,4 +27,18 @@ test "every disagreement is listed once, and none is a loss" (
   expect found.flat_map(part => part.best) == best.filter(stretch => not greedy.has(stretch))
   expect found.flat_map(part => part.greedy) == greedy.filter(stretch => not best.has(stretch))
   expect found.all(part => profile.total_score(part.best) >= profile.total_score(part.greedy))
+}
+
+test "under a cap, the gains add up to the new total minus the old" (
+  pieces: List<Piece>,
+  small: SmallLimits,
+  cap: SmallCap,
+) {
+  comparison = Comparison(hole_of(pieces), small.limits(cap))
+  (best, greedy, profile) = (comparison.best, comparison.greedy, comparison.profile)
+  gains = between(best, greedy).map(found => {
+    profile.total_score(found.best) - profile.total_score(found.greedy)
+  })
+
+  expect gains.sum() == profile.total_score(best) - profile.total_score(greedy)
 }

@@ -6,7 +6,7 @@ import unix { Stderr }
 import ./comparison { Comparison, GreedyBrokeLimits }
 import ./old_module { BadTable, Layout, Note }
 import ./report
-import ./rules { Limits }
+import ./rules { Limits, StretchCount }
 import ./sample_table { SampleTable }
 import ./samples { Hole, Measure }
 
@@ -14,13 +14,14 @@ import ./samples { Hole, Measure }
 // old greedy method differs. TABLE is a CSV file with the columns from, to, grade and perhaps hole.
 data Options {
   table: cli.File,
-  cutoff: Measure,          // the lowest grade that isn't waste
-  min_length: Measure?,     // the shortest stretch to report
-  max_waste: Measure?,      // the most waste in one stretch
-  max_waste_run: Measure?,  // the longest unbroken waste in a stretch
-  grade: Text = "grade",    // the column that has the grades
-  hole: Text?,              // the column that has the holes' names
-  one_hole: Bool,           // read a table that has no hole column as one hole
+  cutoff: Measure,               // the lowest grade that isn't waste
+  min_length: Measure?,          // the shortest stretch to report
+  max_waste: Measure?,           // the most waste in one stretch
+  max_waste_run: Measure?,       // the longest unbroken waste in a stretch
+  max_stretches: StretchCount?,  // the most stretches in one hole
+  grade: Text = "grade",         // the column that has the grades
+  hole: Text?,                   // the column that has the holes' names
+  one_hole: Bool,                // read a table that has no hole column as one hole
 } where hole is none or not one_hole, "--hole and --one-hole can't both be given"
 
 Options is cli.Cli {
@@ -29,6 +30,7 @@ Options is cli.Cli {
   min_length as "--min-length LENGTH",
   max_waste as "--max-waste LENGTH",
   max_waste_run as "--max-waste-run LENGTH",
+  max_stretches as "--max-stretches N",
   grade as "--grade COLUMN",
   hole as "--hole COLUMN"
 }
@@ -39,6 +41,7 @@ fn Options.limits(self) -> Limits {
     min_length: @min_length else 0,
     max_waste: @max_waste,
     max_waste_run: @max_waste_run,
+    max_stretches: @max_stretches,
   }
 }
 

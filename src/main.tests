@@ -1,7 +1,7 @@
 // These tests run the real main, and the real Python, on a simulated machine.
 import server/scenarios { CommandResult, run_command }
 import ./drawn_table { DrawnTable }
-import ./model { SmallLimits, stretches_at }
+import ./model { SmallCap, SmallLimits, stretches_at }
 import ./old_module { OldModule }
 import ./printed
 
@@ -56,14 +56,16 @@ fn options_for(limits: Limits) -> Text {
   var options = "--cutoff {limits.cutoff} --min-length {limits.min_length}"
   if limits.max_waste is some(most) { options.add(" --max-waste {most}") }
   if limits.max_waste_run is some(most) { options.add(" --max-waste-run {most}") }
+  if limits.max_stretches is some(cap) { options.add(" --max-stretches {cap}") }
   options
 }
 
 test "each hole of a drawn table is reported from its own rows, with every note" (
   seed: u64,
   small: SmallLimits,
+  cap: SmallCap?,
 ) with scenarios {
-  (drawn, limits) = (DrawnTable(seed), small.limits())
+  (drawn, limits) = (DrawnTable(seed), small.limits(cap))
   outcome = run_on(drawn.text, options_for(limits))
   expect outcome.exit_code == 0
   expect outcome.stderr == drawn.notes.map(note => "best-intervals: {note}\n").join("")
@@ -334,4 +336,125 @@ test "an old selection that breaks the limits exits with 3" with scenarios {
   OldModule.grow.answer_next(stretches_at([(0, 1)]))
   stderr = "best-intervals: the old module's selection breaks the limits\n"
   expect run_on("from,to,grade\n0,1,0\n", "--cutoff 1") == CommandResult { exit_code: 3, stderr }
+}
+
+test "--max-stretches says what was given up, in each hole that had more" with scenarios {
+  table = """
+    hole,from,to,grade
+    A,0,1,5
+    A,1,2,0
+    A,2,3,4
+    A,3,4,0.5
+    A,4,5,6
+    A,5,6,0
+    A,6,7,0
+    A,7,8,0
+    A,8,9,3
+    A,9,10,0
+    A,10,11,0
+    A,11,12,0
+    A,12,13,2
+    B,0,1,3
+    B,1,2,0
+    B,2,3,4
+    """
+  stdout = """
+    Hole A
+    New method: 2 stretches, score 12.50
+    Old method: 2 stretches, score 12.50
+    Without --max-stretches: 5 stretches, score 15.00
+
+    From    To  Length  Grade  Waste  Score
+    0.00  5.00    5.00  3.100   2.00  10.50
+    8.00  9.00    1.00  3.000   0.00   2.00
+
+    The methods agree.
+
+    Hole B
+    New method: 2 stretches, score 5.00
+    Old method: 1 stretch, score 4.00
+
+    From    To  Length  Grade  Waste  Score
+    0.00  1.00    1.00  3.000   0.00   2.00
+    2.00  3.00    1.00  4.000   0.00   3.00
+
+    Where they differ  Gain  Method  From    To  Length  Grade  Waste  Score
+    0.00 to 3.00       1.00  new     0.00  1.00    1.00  3.000   0.00   2.00
+                             new     2.00  3.00    1.00  4.000   0.00   3.00
+                             old     0.00  3.00    3.00  2.333   1.00   4.00
+
+    """
+  expect run_on(table, "--cutoff 1 --max-waste-run 2 --max-stretches 2") == CommandResult { stdout }
+}
+
+test "giving up one place for another is a negative gain" with scenarios {
+  table = """
+    hole,from,to,grade
+    A,0,1,4
+    A,1,2,4
+    A,2,3,0
+    A,3,4,5
+    A,4,5,0.5
+    A,5,6,1.5
+    A,7,8,8
+    """
+  stdout = """
+    Hole A
+    New method: 1 stretch, score 9.00
+    Old method: 1 stretch, score 7.00
+    Without --max-stretches: 4 stretches, score 17.50
+
+    From    To  Length  Grade  Waste  Score
+    0.00  4.00    4.00  3.250   1.00   9.00
+
+    Where they differ   Gain  Method  From    To  Length  Grade  Waste  Score
+    0.00 to 4.00        9.00  new     0.00  4.00    4.00  3.250   1.00   9.00
+    7.00 to 8.00       -7.00  old     7.00  8.00    1.00  8.000   0.00   7.00
+
+    """
+  expect run_on(table, "--cutoff 1 --max-waste 1 --max-stretches 1") == CommandResult { stdout }
+}
+
+test "under a cap, the two methods break ties in their own ways" with scenarios {
+  table = """
+    hole,from,to,grade
+    A,0,1,3
+    A,2,3,3
+    B,0,1,3
+    B,2,3,2
+    B,3,4,2
+    """
+  stdout = """
+    Hole A
+    New method: 1 stretch, score 2.00
+    Old method: 1 stretch, score 2.00
+    Without --max-stretches: 2 stretches, score 4.00
+
+    From    To  Length  Grade  Waste  Score
+    0.00  1.00    1.00  3.000   0.00   2.00
+
+    The methods agree.
+
+    Hole B
+    New method: 1 stretch, score 2.00
+    Old method: 1 stretch, score 2.00
+    Without --max-stretches: 2 stretches, score 4.00
+
+    From    To  Length  Grade  Waste  Score
+    2.00  4.00    2.00  2.000   0.00   2.00
+
+    Where they differ   Gain  Method  From    To  Length  Grade  Waste  Score
+    0.00 to 1.00       -2.00  old     0.00  1.00    1.00  3.000   0.00   2.00
+    2.00 to 4.00        2.00  new     2.00  4.00    2.00  2.000   0.00   2.00
+
+    """
+  expect run_on(table, "--cutoff 1 --max-stretches 1") == CommandResult { stdout }
+}
+
+test "--max-stretches takes a whole number from 1 to 100" with scenarios {
+  table = "hole,from,to,grade\nA,0,1,2\nA,1,2,9\n"
+  expect run_on(table, "--cutoff 1 --max-stretches {each(1, 100)}") == run_on(table, "--cutoff 1")
+
+  outcome = run_on(table, "--cutoff 1 --max-stretches={each("0", "101", "-1", "1.5", "two", "")}")
+  expect outcome.exit_code == 2 and outcome.stdout.is_empty()
 }

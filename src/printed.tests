@@ -15,6 +15,11 @@ pub fn expect_report(text: Str, name: Str, samples: [Sample], limits: Limits) {
   var expected: List<Text> = if name.is_empty() { [] } else { ["Hole {name}"] }
   expected.push("New method: {summary(samples, limits, best)}")
   expected.push("Old method: {summary(samples, limits, greedy)}")
+  uncapped = model.best_by_search(samples, Limits { ..limits, max_stretches: none })
+  if limits.max_stretches is some(cap) and uncapped.size > cap {
+    expected.push("Without --max-stretches: {summary(samples, limits, uncapped)}")
+  }
+
   if not best.is_empty() { expected.push(stretch_headings) }
   expected.append(best.map(stretch => row(samples, limits, stretch)))
   if best != greedy {

@@ -15,6 +15,10 @@ pub fn of_hole(name: Str, comparison: Comparison) -> Text {
   claim name.is_empty() or result.starts_with("Hole {printf.replace_control_chars(name)}\n")
   claim result.contains("New method: {summary(comparison.profile, comparison.best)}\n")
   claim result.contains("Old method: {summary(comparison.profile, comparison.greedy)}\n")
+  claim comparison.best == comparison.uncapped
+    or result.contains(
+      "Without --max-stretches: {summary(comparison.profile, comparison.uncapped)}\n"
+    )
 
   // The first table is of the whole best selection, and the second is of all the differences.
   claim comparison.best.is_empty() or any stretches_table(given, shown) returned laid_out {
@@ -32,6 +36,9 @@ pub fn of_hole(name: Str, comparison: Comparison) -> Text {
   var text = if name.is_empty() { "" } else { "Hole {printf.replace_control_chars(name)}\n" }
   text.add("New method: {summary(profile, comparison.best)}\n")
   text.add("Old method: {summary(profile, comparison.greedy)}\n")
+  if comparison.best != comparison.uncapped {
+    text.add("Without --max-stretches: {summary(profile, comparison.uncapped)}\n")
+  }
 
   spec table_start = text.size + 1
   if not comparison.best.is_empty() { text.add("\n{stretches_table(profile, comparison.best)}") }
@@ -40,9 +47,11 @@ pub fn of_hole(name: Str, comparison: Comparison) -> Text {
   proof differences.selection_is_apart(profile.samples, profile.limits, comparison.greedy)
   found = differences.between(comparison.best, comparison.greedy)
   prove every difference in found { can_show(profile, difference) } by {
-    differences.gain_is_never_negative(
-      profile.samples, profile.limits, comparison.best, comparison.greedy, difference,
-    )
+    if profile.limits.max_stretches is none {
+      differences.gain_is_never_negative(
+        profile.samples, profile.limits, comparison.best, comparison.greedy, difference,
+      )
+    }
   }
 
   if not found.is_empty() {
@@ -229,11 +238,10 @@ spec fn gain_of(profile: Profile, difference: Difference) -> Int {
 spec fn can_show(profile: Profile, difference: Difference) -> Bool {
   are_allowed(profile, difference.best)
     and are_allowed(profile, difference.greedy)
-    and gain_of(profile, difference) >= 0
+    and if profile.limits.max_stretches is none { gain_of(profile, difference) >= 0 }
 }
 
 fn gain(profile: Profile, difference: Difference) -> Figure {
-  proved require gain_of(profile, difference) >= 0
   claim result.scale == 18 and result.units == gain_of(profile, difference)
 
   Figure.of_score(profile.total_score(difference.best) - profile.total_score(difference.greedy))

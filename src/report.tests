@@ -77,12 +77,12 @@ test "each printed row can be recomputed from its depths" (
 }
 
 test "the whole report is as the model says" (pieces: List<Piece>, small: SmallLimits) {
-  (samples, limits) = (hole_of(pieces.first_items(9)), small.limits())
+  (samples, limits) = (hole_of(pieces.first_items(9)), small.limits(cap: each(none, 1, 2)))
   printed.expect_report(of_hole("A", Comparison(samples, limits)), "A", samples, limits)
 }
 
 test "the whole report is as the model says, for every hole of five samples" {
-  limits = each(model.tight_limits)
+  limits = Limits { ..each(model.tight_limits), max_stretches: each(none, 1) }
   for samples in model.holes_of_five() {
     printed.expect_report(of_hole("A", Comparison(samples, limits)), "A", samples, limits)
   }
@@ -108,6 +108,7 @@ test "the whole report is exact for numbers of any size" (seed: u64) {
     min_length: wide_measure(edit rng),
     max_waste: if rng.chance(0.5) { wide_measure(edit rng) } else { none },
     max_waste_run: if rng.chance(0.5) { wide_measure(edit rng) } else { none },
+    max_stretches: each(none, 1),
   }
 
   printed.expect_report(of_hole("A", Comparison(samples, limits)), "A", samples, limits)

@@ -108,6 +108,15 @@ pub spec fn is_unbeaten(samples: [Sample], limits: Limits, stretches: [Stretch])
   }
 }
 
+pub spec fn is_best_uncapped(samples: [Sample], limits: Limits, stretches: [Stretch]) -> Bool {
+  is_uncapped_selection(samples, limits, stretches) and every other: List<Stretch> {
+    if is_uncapped_selection(samples, limits, other) {
+      selection_score(samples, limits.cutoff, other)
+        <= selection_score(samples, limits.cutoff, stretches)
+    }
+  }
+}
+
 // What a geologist would check from the reported depths, without knowing the rules above.
 
 pub proof fn no_depth_is_reported_twice(

@@ -60,13 +60,7 @@ pub fn best_stretches(profile: Profile) -> List<Stretch> {
 pub fn best_uncapped(profile: Profile) -> List<Stretch> {
   spec samples = profile.samples
   spec limits = profile.limits
-  claim is_uncapped_selection(samples, limits, result)
-  claim every other: List<Stretch> {
-    if is_uncapped_selection(samples, limits, other) {
-      selection_score(samples, limits.cutoff, other)
-        <= selection_score(samples, limits.cutoff, result)
-    }
-  }
+  claim rules.is_best_uncapped(samples, limits, result)
 
   plans = best_plans(profile, fewer: none)
   prove every other: List<Stretch> {
