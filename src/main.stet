@@ -19,10 +19,13 @@ data Options {
   max_waste: Measure?,           // the most waste in one stretch
   max_waste_run: Measure?,       // the longest unbroken waste in a stretch
   max_stretches: StretchCount?,  // the most stretches in one hole
+  including: Measure?,           // show each stretch's parts that reach this grade
   grade: Text = "grade",         // the column that has the grades
   hole: Text?,                   // the column that has the holes' names
   one_hole: Bool,                // read a table that has no hole column as one hole
-} where hole is none or not one_hole, "--hole and --one-hole can't both be given"
+}
+  where hole is none or not one_hole, "--hole and --one-hole can't both be given",
+    including is not some(rich) or rich > cutoff, "--including must be above --cutoff"
 
 Options is cli.Cli {
   table as "TABLE",
@@ -31,6 +34,7 @@ Options is cli.Cli {
   max_waste as "--max-waste LENGTH",
   max_waste_run as "--max-waste-run LENGTH",
   max_stretches as "--max-stretches N",
+  including as "--including GRADE",
   grade as "--grade COLUMN",
   hole as "--hole COLUMN"
 }
@@ -67,13 +71,14 @@ fn print_notes(notes: [Note]) {
   if Stderr.write(notes.map(note_line).join("")) is not :done { fail NotesLost {} }
 }
 
-fn report_holes(holes: [Hole], limits: Limits) -> Text {
+fn report_holes(holes: [Hole], limits: Limits, including: Measure?) -> Text {
   // Each hole is reported once and in order, under its own name and from its own samples.
   claim before report.of_hole(name, comparison) {
     holes.get(report.of_hole.calls.size) is some(hole)
       and name == hole.name
       and comparison.profile.samples == hole.samples
       and comparison.profile.limits == limits
+      and comparison.including == including
   }
 
   claim if succeeds and not holes.is_empty() {
@@ -82,7 +87,8 @@ fn report_holes(holes: [Hole], limits: Limits) -> Text {
   }
 
   if holes.is_empty() { return "The table has no samples.\n" }
-  reports = holes.map(hole => report.of_hole(hole.name, Comparison(hole.samples, limits)))
+  reports =
+    holes.map(hole => report.of_hole(hole.name, Comparison(hole.samples, limits, including)))
 
   // Without this step, the proof needs the longer search.
   prove reports == report.of_hole.calls.map(call => call.result else "")
@@ -93,13 +99,13 @@ fn report_holes(holes: [Hole], limits: Limits) -> Text {
 fn make_report(options: Options) -> Text {
   cleaned = SampleTable.read(io.read_text(options.table.path()), options.layout())
   print_notes(cleaned.notes)
-  report_holes(cleaned.holes, options.limits())
+  report_holes(cleaned.holes, options.limits(), options.including)
 }
 
 // What's printed is the report of all the cleaned holes, and only once all the notes are out.
 claim before io.write_stdout(text) {
   any SampleTable.read(_, _) returned cleaned {
-    are_printed(cleaned.notes) and any report_holes(holes, _) returned whole {
+    are_printed(cleaned.notes) and any report_holes(holes, _, _) returned whole {
       holes == cleaned.holes and text == whole.bytes
     }
   }

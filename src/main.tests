@@ -1,7 +1,7 @@
 // These tests run the real main, and the real Python, on a simulated machine.
 import server/scenarios { CommandResult, run_command }
 import ./drawn_table { DrawnTable }
-import ./model { SmallCap, SmallLimits, stretches_at }
+import ./model { Small, SmallCap, SmallLimits, stretches_at }
 import ./old_module { OldModule }
 import ./printed
 
@@ -52,11 +52,12 @@ test "the example in README.md" with scenarios {
     == CommandResult { stdout, stderr }
 }
 
-fn options_for(limits: Limits) -> Text {
+fn options_for(limits: Limits, including: Measure?) -> Text {
   var options = "--cutoff {limits.cutoff} --min-length {limits.min_length}"
   if limits.max_waste is some(most) { options.add(" --max-waste {most}") }
   if limits.max_waste_run is some(most) { options.add(" --max-waste-run {most}") }
   if limits.max_stretches is some(cap) { options.add(" --max-stretches {cap}") }
+  if including is some(grade) { options.add(" --including {grade}") }
   options
 }
 
@@ -64,16 +65,18 @@ test "each hole of a drawn table is reported from its own rows, with every note"
   seed: u64,
   small: SmallLimits,
   cap: SmallCap?,
+  extra: Small?,
 ) with scenarios {
   (drawn, limits) = (DrawnTable(seed), small.limits(cap))
-  outcome = run_on(drawn.text, options_for(limits))
+  including = extra.map(count => model.tenths(small.cutoff + count + 1))
+  outcome = run_on(drawn.text, options_for(limits, including))
   expect outcome.exit_code == 0
   expect outcome.stderr == drawn.notes.map(note => "best-intervals: {note}\n").join("")
 
   reports = "\n{outcome.stdout}".split_text("\nHole ").list()[1..]
   expect reports.size == drawn.holes.size
   for at, hole in drawn.holes {
-    printed.expect_report("Hole {reports[at]}", hole.name, hole.samples, limits)
+    printed.expect_report("Hole {reports[at]}", hole.name, hole.samples, limits, including)
   }
 }
 
@@ -456,5 +459,120 @@ test "--max-stretches takes a whole number from 1 to 100" with scenarios {
   expect run_on(table, "--cutoff 1 --max-stretches {each(1, 100)}") == run_on(table, "--cutoff 1")
 
   outcome = run_on(table, "--cutoff 1 --max-stretches={each("0", "101", "-1", "1.5", "two", "")}")
+  expect outcome.exit_code == 2 and outcome.stdout.is_empty()
+}
+
+test "--including adds a column only to a table that has a part" with scenarios {
+  table = """
+    hole,from,to,grade
+    A,0,1,2
+    A,1,1.5,40
+    A,1.5,2.5,1.5
+    A,2.5,3.5,5
+    A,3.5,4.5,6
+    A,4.5,5.5,2
+    A,6.5,9.5,7
+    B,0,1,2
+    B,1,2,3
+    B,2,3,4
+    """
+  stdout = """
+    Hole A
+    New method: 2 stretches, score 49.00
+    Old method: 2 stretches, score 49.00
+
+               From    To  Length   Grade  Waste  Score
+               0.00  5.50    5.50   6.636   0.00  31.00
+    including  1.00  1.50    0.50  40.000
+    including  2.50  4.50    2.00   5.500
+               6.50  9.50    3.00   7.000   0.00  18.00
+
+    The methods agree.
+
+    Hole B
+    New method: 1 stretch, score 6.00
+    Old method: 1 stretch, score 6.00
+
+    From    To  Length  Grade  Waste  Score
+    0.00  3.00    3.00  3.000   0.00   6.00
+
+    The methods agree.
+
+    """
+  expect run_on(table, "--cutoff 1 --min-length 3 --including 5") == CommandResult { stdout }
+}
+
+test "the cap and the waste limits apply to each stretch's parts" with scenarios {
+  table = """
+    hole,from,to,grade
+    A,0,1,2
+    A,1,2,9
+    A,2,3,4
+    A,3,4,8
+    A,4,5,3
+    A,5,6,3
+    A,6,7,7
+    A,7,8,0
+    A,8,9,2
+    B,0,1,9
+    B,1,2,4
+    B,2,3,4
+    B,3,4,8
+    B,4,5,2
+    """
+  stdout = """
+    Hole A
+    New method: 1 stretch, score 29.00
+    Old method: 1 stretch, score 29.00
+    Without --max-stretches: 2 stretches, score 30.00
+
+               From    To  Length  Grade  Waste  Score
+               0.00  9.00    9.00  4.222   1.00  29.00
+    including  1.00  4.00    3.00  7.000
+
+    The methods agree.
+
+    Hole B
+    New method: 1 stretch, score 22.00
+    Old method: 1 stretch, score 22.00
+
+               From    To  Length  Grade  Waste  Score
+               0.00  5.00    5.00  5.400   0.00  22.00
+    including  0.00  1.00    1.00  9.000
+
+    The methods agree.
+
+    """
+  expect run_on(table, "--cutoff 1 --max-waste-run 1 --max-stretches 1 --including 5")
+    == CommandResult { stdout }
+}
+
+test "a part's grade never reads as below --including" with scenarios {
+  table = """
+    hole,from,to,grade
+    A,0,1,1.624
+    A,1,2,5.125
+    A,2,4,5.1255
+    """
+  stdout = """
+    Hole A
+    New method: 1 stretch, score 13.00
+    Old method: 1 stretch, score 13.00
+
+               From    To  Length   Grade  Waste  Score
+               0.00  4.00    4.00  4.2500   0.00  13.00
+    including  1.00  4.00    3.00  5.1253
+
+    The methods agree.
+
+    """
+  expect run_on(table, "--cutoff 1 --including 5.125") == CommandResult { stdout }
+}
+
+test "--including takes a grade above the cutoff" with scenarios {
+  table = "hole,from,to,grade\nA,0,1,2\nA,1,2,9\n"
+  expect run_on(table, "--cutoff 1 --including 1.000000001") == run_on(table, "--cutoff 1")
+
+  outcome = run_on(table, "--cutoff 1 --including={each("1", "0.5", "-5", "2e9", "rich", "")}")
   expect outcome.exit_code == 2 and outcome.stdout.is_empty()
 }

@@ -2,12 +2,18 @@
 import decimal
 import ./model { total }
 import ./rules { Limits, Stretch }
-import ./samples { Number, Sample }
+import ./samples { Measure, Number, Sample }
 
 const stretch_headings = "From To Length Grade Waste Score"
 
 // The hole has to be small enough to search.
-pub fn expect_report(text: Str, name: Str, samples: [Sample], limits: Limits) {
+pub fn expect_report(
+  text: Str,
+  name: Str,
+  samples: [Sample],
+  limits: Limits,
+  including: Measure? = none,
+) {
   lines = text.lines().filter(line => not line.is_empty()).map(without_padding)
 
   best = model.best_by_search(samples, limits)
@@ -21,7 +27,13 @@ pub fn expect_report(text: Str, name: Str, samples: [Sample], limits: Limits) {
   }
 
   if not best.is_empty() { expected.push(stretch_headings) }
-  expected.append(best.map(stretch => row(samples, limits, stretch)))
+  for stretch in best {
+    expected.push(row(samples, limits, stretch))
+    if including is some(grade) {
+      expected.append(part_rows(samples[stretch.start..stretch.end], limits, grade))
+    }
+  }
+
   if best != greedy {
     expected.push("Where they differ Gain Method {stretch_headings}")
     expected.append(difference_rows(samples, limits, best, greedy))
@@ -62,6 +74,19 @@ fn row(samples: [Sample], limits: Limits, stretch: Stretch) -> Text {
     exact(model.waste(core, limits)),
     exact(model.score(core, limits), 18),
   ].join(" ")
+}
+
+fn part_rows(core: [Sample], limits: Limits, grade: Measure) -> List<Text> {
+  part_limits = Limits {
+    cutoff: grade,
+    max_waste: limits.max_waste,
+    max_waste_run: limits.max_waste_run,
+    max_stretches: limits.max_stretches,
+  }
+
+  parts = model.best_by_search(core, part_limits)
+  if parts == [Stretch { start: 0, end: core.size }] { return [] }
+  parts.map(part => "including {row(core, part_limits, part).words().list()[..4].join(" ")}")
 }
 
 // Cuts the hole wherever neither method has a stretch across, and compares the pieces.

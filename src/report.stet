@@ -4,12 +4,14 @@ import unicode
 import ./comparison { Comparison }
 import ./differences { Difference }
 import ./figures { Figure, number_in }
+import ./parts { Parts }
 import ./profile { Profile }
 import ./rules { Stretch, is_allowed, selection_score }
 import ./samples { Measure, Sample }
 
 const stretch_headings: List<Text> = ["From", "To", "Length", "Grade", "Waste", "Score"]
 const label_headings: List<Text> = ["Where they differ", "Gain", "Method"]
+const part_cell_count = 4  // A part's row ends with its grade.
 
 pub fn of_hole(name: Str, comparison: Comparison) -> Text {
   claim name.is_empty() or result.starts_with("Hole {printf.replace_control_chars(name)}\n")
@@ -20,9 +22,13 @@ pub fn of_hole(name: Str, comparison: Comparison) -> Text {
       "Without --max-stretches: {summary(comparison.profile, comparison.uncapped)}\n"
     )
 
-  // The first table is of the whole best selection, and the second is of all the differences.
-  claim comparison.best.is_empty() or any stretches_table(given, shown) returned laid_out {
-    given == comparison.profile and shown == comparison.best and result.contains(laid_out)
+  // The first table is of the whole best selection and its parts, and the second is of all the
+  // differences.
+  claim comparison.best.is_empty() or any stretches_table(given, shown, parts) returned laid_out {
+    given == comparison.profile
+      and shown == comparison.best
+      and parts == comparison.parts
+      and result.contains(laid_out)
   }
 
   claim comparison.best == comparison.greedy
@@ -41,7 +47,9 @@ pub fn of_hole(name: Str, comparison: Comparison) -> Text {
   }
 
   spec table_start = text.size + 1
-  if not comparison.best.is_empty() { text.add("\n{stretches_table(profile, comparison.best)}") }
+  if not comparison.best.is_empty() {
+    text.add("\n{stretches_table(profile, comparison.best, comparison.parts)}")
+  }
 
   proof differences.selection_is_apart(profile.samples, profile.limits, comparison.best)
   proof differences.selection_is_apart(profile.samples, profile.limits, comparison.greedy)
@@ -61,7 +69,7 @@ pub fn of_hole(name: Str, comparison: Comparison) -> Text {
   }
 
   // This says where the first table is, since the prover can't search the text for it.
-  prove every stretches_table(_, _) returned laid_out {
+  prove every stretches_table(_, _, _) returned laid_out {
     appears_at(text.bytes, laid_out.bytes, table_start)
   }
 
@@ -84,26 +92,50 @@ fn summary(profile: Profile, stretches: [Stretch]) -> Text {
   "{stretches.size.with_noun("stretch", "stretches")}, score {score}"
 }
 
-fn stretches_table(profile: Profile, stretches: [Stretch]) -> Text {
+fn stretches_table(profile: Profile, stretches: [Stretch], parts: [Parts]) -> Text {
   proved require are_allowed(profile, stretches)
-  claim any stretch_rows(given, shown) returned rows {
-    given == profile and shown == stretches and lays_out(result, stretch_headings, rows)
+  claim any stretch_rows(given, shown, their_parts) returned rows {
+    given == profile
+      and shown == stretches
+      and their_parts == parts
+      and if rows.size == stretches.size {
+        lays_out(result, stretch_headings, rows)
+      } else {
+        lays_out(result, labeled(stretch_headings), rows.map(labeled))
+      }
   }
 
-  format_table([stretch_headings] + stretch_rows(profile, stretches), [])
+  rows = stretch_rows(profile, stretches, parts)
+  if rows.size == stretches.size { return format_table([stretch_headings] + rows, []) }
+  format_table([labeled(stretch_headings)] + rows.map(labeled), [:left])
+}
+
+// Adds the first column of a table that has parts.
+fn labeled(cells: List<Text>) -> List<Text> {
+  label: Text = if cells.size == part_cell_count { "including" } else { "" }
+  [label] + cells
 }
 
 // Whether these cells, below stretch_headings, say what a reader would work out from the samples.
 spec fn is_row_of(cells: [Text], samples: [Sample], cutoff: Measure, stretch: Stretch) -> Bool {
-  if cells.size != 6 or stretch.end > samples.size { return false }
+  if cells.size != 6 or not begins_row_of(cells, samples, cutoff, stretch) { return false }
   core = samples[stretch.start..stretch.end]
-  (length, metal) = (rules.length_of(core), rules.metal_of(core))
+  number_in(cells[4].bytes, 9) == rules.waste_of(core, cutoff)
+    and number_in(cells[5].bytes, 18) == rules.metal_of(core) - cutoff.units * rules.length_of(core)
+}
+
+// A part's cutoff is the grade that it was selected for.
+spec fn is_part_row_of(cells: [Text], parts: Parts, part: Stretch) -> Bool {
+  cells.size == 4 and begins_row_of(cells, parts.profile.samples, parts.profile.limits.cutoff, part)
+}
+
+spec fn begins_row_of(cells: [Text], samples: [Sample], cutoff: Measure, stretch: Stretch) -> Bool {
+  if cells.size < 4 or stretch.end > samples.size { return false }
+  core = samples[stretch.start..stretch.end]
   number_in(cells[0].bytes, 9) == samples[stretch.start].from.units
     and number_in(cells[1].bytes, 9) == samples[stretch.end - 1].to.units
-    and number_in(cells[2].bytes, 9) == length
-    and is_grade_of(cells[3].bytes, metal, length, cutoff)
-    and number_in(cells[4].bytes, 9) == rules.waste_of(core, cutoff)
-    and number_in(cells[5].bytes, 18) == metal - cutoff.units * length
+    and number_in(cells[2].bytes, 9) == rules.length_of(core)
+    and is_grade_of(cells[3].bytes, rules.metal_of(core), rules.length_of(core), cutoff)
 }
 
 // It's never below the cutoff or above the true grade, and is within 0.001 of the true grade.
@@ -113,33 +145,55 @@ spec fn is_grade_of(cell: [u8], metal: Int, length: Int, cutoff: Measure) -> Boo
     and grade * length <= metal < (grade + 1_000_000) * length
 }
 
-fn stretch_rows(profile: Profile, stretches: [Stretch]) -> List<List<Text>> {
-  spec samples = profile.samples
-  spec limits = profile.limits
+// What one row shows: the stretch at position `at`, or a part of it, and the profile to measure it
+// by.
+data Entry { at: Size, is_part: Bool, profile: read Profile, span: Stretch }
+
+// How many rows the first `count` stretches have, with their parts.
+spec fn rows_above(parts: [Parts], count: Int) -> Int {
+  require count >= 0
+
+  count + parts[..min(count, parts.size)].sum(own => own.shown().size)
+}
+
+// Each stretch has a row, and its parts' rows follow it.
+fn stretch_rows(profile: Profile, stretches: [Stretch], parts: [Parts]) -> List<List<Text>> {
   proved require are_allowed(profile, stretches)
-  claim result.size == stretches.size
-  claim every at, stretch in stretches { is_row_of(result[at], samples, limits.cutoff, stretch) }
+  claim result.size == rows_above(parts, stretches.size)
+  claim every at, stretch in stretches {
+    row = rows_above(parts, at)
+    is_row_of(result[row], profile.samples, profile.limits.cutoff, stretch)
+      and if parts.get(at) is some(own) {
+        every rank, part in own.shown() { is_part_row_of(result[row + 1 + rank], own, part) }
+      }
+  }
 
-  cutoff = profile.limits.cutoff
-  tops = figures.column(stretches.map(stretch => top(profile, stretch)))
-  bottoms = figures.column(stretches.map(stretch => bottom(profile, stretch)))
-  lengths = figures.column(stretches.map(stretch => Figure.of_measure(profile.length(stretch))))
-  grades = figures.column(stretches.map(stretch => {
-    Figure.of_grade(profile.score(stretch), profile.length(stretch), cutoff)
-  }))
+  var entries = List<Entry>()
+  for at, stretch in stretches {
+    entries.push(Entry { at, is_part: false, profile, span: stretch })
+    if parts.get(at) is some(own) {
+      entries.append(own.shown()
+        .map(part => Entry { at, is_part: true, profile: own.profile, span: part }))
+    }
+  }
 
+  tops = figures.column(entries.map(entry => top(entry.profile, entry.span)))
+  bottoms = figures.column(entries.map(entry => bottom(entry.profile, entry.span)))
+  lengths =
+    figures.column(entries.map(entry => Figure.of_measure(entry.profile.length(entry.span))))
+  grades = figures.column(entries.map(entry => grade(entry.profile, entry.span)))
   wastes = figures.column(stretches.map(stretch => Figure.of_measure(profile.waste(stretch))))
   scores = figures.column(stretches.map(stretch => Figure.of_score(profile.score(stretch))))
 
-  rows = List<List<Text>>.filled_by(stretches.size, at => {
-    [tops[at], bottoms[at], lengths[at], grades[at], wastes[at], scores[at]]
+  List<List<Text>>.filled_by(entries.size, row => {
+    entry = entries[row]
+    cells: List<Text> = [tops[row], bottoms[row], lengths[row], grades[row]]
+    if entry.is_part { cells } else { cells + [wastes[entry.at], scores[entry.at]] }
   })
+}
 
-  prove every at, stretch in stretches { is_row_of(rows[at], samples, cutoff, stretch) } by {
-    rules.all_core_is_assayed_and_meets_cutoff(samples, limits, stretch)
-  }
-
-  rows
+fn grade(profile: Profile, stretch: Stretch) -> Figure {
+  Figure.of_grade(profile.score(stretch), profile.length(stretch), profile.limits.cutoff)
 }
 
 fn top(profile: Profile, stretch: Stretch) -> Figure {
@@ -196,7 +250,7 @@ fn difference_rows(profile: Profile, found: [Difference]) -> List<List<Text>> {
     stretches.append(difference.best + difference.greedy)
   }
 
-  cells = stretch_rows(profile, stretches)
+  cells = stretch_rows(profile, stretches, parts: [])
   List.filled_by(cells.size, row => labels[row] + cells[row])
 }
 

@@ -88,6 +88,36 @@ test "the whole report is as the model says, for every hole of five samples" {
   }
 }
 
+test "the parts are as the model says, for every hole of five samples" {
+  limits = Limits { ..each(model.tight_limits), max_stretches: each(none, 1) }
+  including: Measure = each(1.5, 1.6)
+  for samples in model.holes_of_five() {
+    text = of_hole("A", Comparison(samples, limits, including))
+    printed.expect_report(text, "A", samples, limits, including)
+  }
+}
+
+test "parts share their columns' places, but each grade is rounded by its own cutoff" {
+  samples: List<Sample> = [
+    Sample { from: 0, to: 0.125, grade: 2 },
+    Sample { from: 0.125, to: 1.125, grade: 6 },
+    Sample { from: 1.125, to: 3.125, grade: 7 },
+  ]
+  expect of_hole("", Comparison(samples, Limits { cutoff: 1.0001 }, including: 5)).lines()[3..6]
+    == [
+      "            From     To  Length    Grade  Waste       Score",
+      "           0.000  3.125   3.125  6.48000   0.00  17.1246875",
+      "including  0.125  3.125   3.000  6.66600",
+    ]
+  expect of_hole("", Comparison(samples[..2], Limits { cutoff: 1 }, including: 5.0001))
+      .lines()[3..6]
+    == [
+      "            From     To  Length    Grade  Waste  Score",
+      "           0.000  1.125   1.125  5.55500   0.00  5.125",
+      "including  0.125  1.125   1.000  6.00000",
+    ]
+}
+
 // From the finest number to the largest, with all the counts of places between them.
 fn wide_measure(edit rng: random.Rng) -> Measure {
   step = Int.pow(10, rng.below(19))
@@ -112,4 +142,9 @@ test "the whole report is exact for numbers of any size" (seed: u64) {
   }
 
   printed.expect_report(of_hole("A", Comparison(samples, limits)), "A", samples, limits)
+
+  including = wide_measure(edit rng)
+  if including <= limits.cutoff { return }
+  text = of_hole("A", Comparison(samples, limits, including))
+  printed.expect_report(text, "A", samples, limits, including)
 }
