@@ -2,7 +2,7 @@
 part proofs/differences
 
 import ./rules { Limits, Stretch, is_selection, is_unbeaten, selection_score }
-import ./samples { Sample }
+import ./samples { Measure, Sample }
 
 // Stretches that overlap each other, directly or through others, and the span that they cover.
 // Either list may be empty.
@@ -31,6 +31,14 @@ pub spec fn is_difference(found: Difference, best: [Stretch], greedy: [Stretch])
     and found.best != found.greedy
 }
 
+pub spec fn gain_of(samples: [Sample], cutoff: Measure, found: Difference) -> Int {
+  selection_score(samples, cutoff, found.best) - selection_score(samples, cutoff, found.greedy)
+}
+
+pub spec fn total_gain(samples: [Sample], cutoff: Measure, found: [Difference]) -> Int {
+  found.sum(difference => gain_of(samples, cutoff, difference))
+}
+
 pub fn between(best: [Stretch], greedy: [Stretch]) -> List<Difference> {
   proved require are_apart(best) and are_apart(greedy)
   claim every difference in result { is_difference(difference, best, greedy) }
@@ -40,6 +48,12 @@ pub fn between(best: [Stretch], greedy: [Stretch]) -> List<Difference> {
   claim every stretch in best { greedy.has(stretch) or is_listed(stretch, result) }
   claim every stretch in greedy { best.has(stretch) or is_listed(stretch, result) }
   claim result.is_empty() == (best == greedy)
+
+  // The gains add up to the new total minus the old.
+  claim every samples: List<Sample>, cutoff: Measure {
+    total_gain(samples, cutoff, result)
+      == selection_score(samples, cutoff, best) - selection_score(samples, cutoff, greedy)
+  }
 
   var found = List<Difference>(), next_best = 0, next_greedy = 0
   spec var reached = 0
@@ -52,6 +66,11 @@ pub fn between(best: [Stretch], greedy: [Stretch]) -> List<Difference> {
     invariant every at in 0..next_best { greedy.has(best[at]) or is_listed(best[at], found) }
     invariant every at in 0..next_greedy { best.has(greedy[at]) or is_listed(greedy[at], found) }
     invariant if found.is_empty() { best[..next_best] == greedy[..next_greedy] }
+    invariant every samples: List<Sample>, cutoff: Measure {
+      total_gain(samples, cutoff, found)
+        == selection_score(samples, cutoff, best[..next_best])
+          - selection_score(samples, cutoff, greedy[..next_greedy])
+    }
 
     group = first_group(best[next_best..], greedy[next_greedy..])
 

@@ -81,7 +81,7 @@ fn places_in(units: i128, scale: Int) -> Int {
 
 // Whether nothing is lost by writing it with this many places.
 spec fn Figure.fits(self, shown: Int) -> Bool {
-  1 <= shown <= @scale and @units.abs() % pow10(@scale - shown) == 0
+  1 <= shown <= @scale and max(@units, -@units) % pow10(@scale - shown) == 0
 }
 
 fn Figure.places_needed(self) -> Int {
@@ -102,6 +102,7 @@ fn Figure.to_places(self, shown: Int) -> Text {
   point = digits.size - @scale
   proof padded_digits(@units.abs(), @scale + 1)
   proof point_reads_back(digits.bytes, @scale, shown)
+  proof sign_reads_back(digits.bytes[..point] + ['.'] + digits.bytes[point..point + shown], @scale)
   "{sign}{digits[..point]}.{digits[point..point + shown]}"
 }
 

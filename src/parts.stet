@@ -25,5 +25,12 @@ pub fn Parts.new(take core: Samples, limits: Limits, grade: Measure) -> Parts {
 
 // A part that's the whole stretch would say nothing new.
 pub fn Parts.shown(self) -> List<Stretch> {
+  claim is_selection(@profile.samples, @profile.limits, result)
+  claim if @best is [only] and only.start == 0 and only.end == @profile.samples.size {
+    result.is_empty()
+  } else {
+    result == @best
+  }
+
   @best.filter(part => part.start > 0 or part.end < @profile.samples.size)
 }

@@ -1,4 +1,6 @@
 // Lays out one hole's stretches, and the differences between the methods, for a person to read.
+part proofs/report
+
 import printf
 import unicode
 import ./comparison { Comparison }
@@ -112,6 +114,8 @@ fn stretches_table(profile: Profile, stretches: [Stretch], parts: [Parts]) -> Te
 
 // Adds the first column of a table that has parts.
 fn labeled(cells: List<Text>) -> List<Text> {
+  claim result.size == cells.size + 1 and result[1..] == cells
+
   label: Text = if cells.size == part_cell_count { "including" } else { "" }
   [label] + cells
 }
@@ -125,8 +129,8 @@ spec fn is_row_of(cells: [Text], samples: [Sample], cutoff: Measure, stretch: St
 }
 
 // A part's cutoff is the grade that it was selected for.
-spec fn is_part_row_of(cells: [Text], parts: Parts, part: Stretch) -> Bool {
-  cells.size == 4 and begins_row_of(cells, parts.profile.samples, parts.profile.limits.cutoff, part)
+spec fn is_part_row_of(cells: [Text], samples: [Sample], cutoff: Measure, part: Stretch) -> Bool {
+  cells.size == 4 and begins_row_of(cells, samples, cutoff, part)
 }
 
 spec fn begins_row_of(cells: [Text], samples: [Sample], cutoff: Measure, stretch: Stretch) -> Bool {
@@ -145,10 +149,6 @@ spec fn is_grade_of(cell: [u8], metal: Int, length: Int, cutoff: Measure) -> Boo
     and grade * length <= metal < (grade + 1_000_000) * length
 }
 
-// What one row shows: the stretch at position `at`, or a part of it, and the profile to measure it
-// by.
-data Entry { at: Size, is_part: Bool, profile: read Profile, span: Stretch }
-
 // How many rows the first `count` stretches have, with their parts.
 spec fn rows_above(parts: [Parts], count: Int) -> Int {
   require count >= 0
@@ -164,18 +164,49 @@ fn stretch_rows(profile: Profile, stretches: [Stretch], parts: [Parts]) -> List<
     row = rows_above(parts, at)
     is_row_of(result[row], profile.samples, profile.limits.cutoff, stretch)
       and if parts.get(at) is some(own) {
-        every rank, part in own.shown() { is_part_row_of(result[row + 1 + rank], own, part) }
+        every rank, part in own.shown() {
+          is_part_row_of(
+            result[row + 1 + rank],
+            own.profile.samples,
+            own.profile.limits.cutoff,
+            part,
+          )
+        }
       }
   }
 
+  entry_rows(profile, stretches, entries_of(profile, stretches, parts))
+}
+
+// A row shows the stretch at position `at`, or a part of it. A part has a profile of its own.
+data Entry { at: Size, is_part: Bool, profile: read Profile, span: Stretch }
+
+fn entries_of(profile: Profile, stretches: [Stretch], parts: [Parts]) -> List<Entry> {
+  proved require are_allowed(profile, stretches)
+  claim result.size == rows_above(parts, stretches.size)
+  claim every entry in result { entry.is_among(profile, stretches) }
+  claim every at in 0..stretches.size { lists_stretch(result, rows_above(parts, at), at, parts) }
+
   var entries = List<Entry>()
   for at, stretch in stretches {
+    invariant entries.size == rows_above(parts, at)
+    invariant every entry in entries { entry.is_among(profile, stretches) }
+    invariant every done in 0..at { lists_stretch(entries, rows_above(parts, done), done, parts) }
+
     entries.push(Entry { at, is_part: false, profile, span: stretch })
     if parts.get(at) is some(own) {
-      entries.append(own.shown()
-        .map(part => Entry { at, is_part: true, profile: own.profile, span: part }))
+      shown = own.shown()
+      entries.append(shown.map(span => Entry { at, is_part: true, profile: own.profile, span }))
     }
   }
+
+  entries
+}
+
+fn entry_rows(profile: Profile, stretches: [Stretch], entries: [Entry]) -> List<List<Text>> {
+  proved require every entry in entries { entry.is_among(profile, stretches) }
+  claim result.size == entries.size
+  claim every row, entry in entries { entry.is_shown_by(result[row]) }
 
   tops = figures.column(entries.map(entry => top(entry.profile, entry.span)))
   bottoms = figures.column(entries.map(entry => bottom(entry.profile, entry.span)))
@@ -185,14 +216,24 @@ fn stretch_rows(profile: Profile, stretches: [Stretch], parts: [Parts]) -> List<
   wastes = figures.column(stretches.map(stretch => Figure.of_measure(profile.waste(stretch))))
   scores = figures.column(stretches.map(stretch => Figure.of_score(profile.score(stretch))))
 
-  List<List<Text>>.filled_by(entries.size, row => {
+  rows = List<List<Text>>.filled_by(entries.size, row => {
     entry = entries[row]
     cells: List<Text> = [tops[row], bottoms[row], lengths[row], grades[row]]
     if entry.is_part { cells } else { cells + [wastes[entry.at], scores[entry.at]] }
   })
+
+  prove every row, entry in entries { entry.is_shown_by(rows[row]) } by {
+    rules.all_core_is_assayed_and_meets_cutoff(
+      entry.profile.samples, entry.profile.limits, entry.span,
+    )
+  }
+
+  rows
 }
 
 fn grade(profile: Profile, stretch: Stretch) -> Figure {
+  proved require is_allowed(profile.samples, profile.limits, stretch)
+
   Figure.of_grade(profile.score(stretch), profile.length(stretch), profile.limits.cutoff)
 }
 
@@ -285,8 +326,7 @@ fn labels_of(profile: Profile, difference: Difference, gain_text: Str) -> List<L
 }
 
 spec fn gain_of(profile: Profile, difference: Difference) -> Int {
-  selection_score(profile.samples, profile.limits.cutoff, difference.best)
-    - selection_score(profile.samples, profile.limits.cutoff, difference.greedy)
+  differences.gain_of(profile.samples, profile.limits.cutoff, difference)
 }
 
 spec fn can_show(profile: Profile, difference: Difference) -> Bool {

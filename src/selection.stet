@@ -30,7 +30,9 @@ const empty_plan = Plan { merit: Merit { score: 0, length: 0, minus_count: 0 }, 
 
 // All that's kept of one pass under a cap. A hundred passes' whole plans would take too much
 // memory.
-data Pass { last_starts: List<Size?>, plans: ProofOnly<List<Plan>> }
+type Pass { last_starts: List<Size?>, plans: ProofOnly<List<Plan>> }
+  claim @last_starts.size == @plans.size
+  claim every end, plan in @plans { @last_starts[end] == plan.last_start }
 
 // Returns the best selection, in depth order.
 pub fn best_stretches(profile: Profile) -> List<Stretch> {
@@ -88,9 +90,20 @@ fn best_capped(profile: Profile, cap: StretchCount) -> List<Stretch> {
   // The pass at each position has plans of up to that many stretches.
   var plans = List.filled(profile.samples.size + 1, empty_plan)
   var passes: List<Pass> = [Pass(plans)]
-  for _ in 0..cap {
+  for count in 0..cap {
+    invariant passes.size == count + 1 and are_passes(samples, limits, passes)
+    invariant passes[count].plans == plans and are_earned(samples, limits, plans)
+
     plans = best_plans(profile, fewer: plans)
     passes.push(Pass(plans))
+  }
+
+  prove every other: List<Stretch> {
+    if is_uncapped_selection(samples, limits, other) and other.size <= cap {
+      selection_score(samples, limits.cutoff, other) <= passes[cap].plans[samples.size].merit.score
+    }
+  } by {
+    no_selection_beats_pass(samples, limits, passes, other, cap, samples.size)
   }
 
   trace_passes(profile, passes)
@@ -103,25 +116,32 @@ fn Pass.new(plans: List<Plan>) -> Pass {
 // A stretch is added to the plans in `fewer`. If that's none, it's added to the very plans that are
 // being made, which can then have any number.
 fn best_plans(profile: Profile, fewer: [Plan]?) -> List<Plan> {
-  claim result.size == profile.samples.size + 1
-  claim are_best_plans(profile.samples, profile.limits, result)
+  spec samples = profile.samples
+  spec limits = profile.limits
+  proved require if fewer is some(given) { are_earned(samples, limits, given) }
+  claim are_earned(samples, limits, result)
+  claim are_best_plans(samples, limits, fewer else result, result)
 
   var plans: List<Plan> = [empty_plan]
   var starts = Window<Merit>()
   for end in 1..profile.samples.size + 1 {
-    invariant plans.size == end and are_best_plans(profile.samples, profile.limits, plans)
-    invariant starts.values.size < end and are_starts(profile, plans, starts.values, end - 1)
+    invariant plans.size == end and are_best_plans(samples, limits, fewer else plans, plans)
+    invariant starts.values.size < end
+      and are_starts(profile, fewer else plans, starts.values, end - 1)
+    invariant if fewer is some(given) {
+      every at, plan in plans { plan.merit.score >= given[at].merit.score }
+    }
 
     bases = fewer else plans
     while starts.values.size < end {
-      invariant starts.values.size <= end and are_starts(profile, plans, starts.values, end)
+      invariant starts.values.size <= end and are_starts(profile, bases, starts.values, end)
 
       start = starts.values.size
       if not profile.is_long_enough(Stretch { start, end }) { break }
       starts.push(merit_as_start(profile, bases[start].merit, start))
     }
 
-    proof window_has_allowed_starts(profile, plans, starts.values, end)
+    proof window_has_allowed_starts(profile, bases, starts.values, end)
 
     // A stretch below the cutoff never wins here, since it does worse than leaving its samples out.
     // Nor does one that only ties, so the plan whose last stretch ends shallower is kept.
@@ -131,7 +151,7 @@ fn best_plans(profile: Profile, fewer: [Plan]?) -> List<Plan> {
       if merit > plan.merit { plan = Plan { merit, last_start: start } }
     }
 
-    prove is_best_plan(profile.samples, profile.limits, plans, end, plan)
+    prove is_best_plan(samples, limits, bases, plans, end, plan)
     plans.push(plan)
   }
 
@@ -158,7 +178,7 @@ fn merit_as_start(profile: Profile, above: Merit, start: Size) -> Merit {
 fn trace_back(profile: Profile, plans: [Plan]) -> List<Stretch> {
   spec samples = profile.samples
   spec limits = profile.limits
-  proved require plans.size == samples.size + 1 and are_best_plans(samples, limits, plans)
+  proved require plans.size == samples.size + 1 and are_best_plans(samples, limits, plans, plans)
   claim is_uncapped_selection(samples, limits, result)
   claim selection_score(samples, limits.cutoff, result) == plans[samples.size].merit.score
 
@@ -186,8 +206,25 @@ fn trace_back(profile: Profile, plans: [Plan]) -> List<Stretch> {
 
 // Like trace_back, but what's above each stretch is in the pass before.
 fn trace_passes(profile: Profile, passes: [Pass]) -> List<Stretch> {
+  spec samples = profile.samples
+  spec limits = profile.limits
+  proved require are_passes(samples, limits, passes)
+  spec best_score = passes[passes.size - 1].plans[samples.size].merit.score
+  claim is_uncapped_selection(samples, limits, result) and result.size < passes.size
+  claim selection_score(samples, limits.cutoff, result) == best_score
+
   var stretches = List<Stretch>(), end = profile.samples.size, count = passes.size - 1
   while end > 0 and count > 0 {
+    invariant 0 <= end <= samples.size and count >= 0 and stretches.size + count == passes.size - 1
+    invariant every stretch in stretches {
+      is_allowed(samples, limits, stretch) and stretch.start >= end
+    }
+
+    invariant every at in 1..stretches.size { stretches[at].end <= stretches[at - 1].start }
+    invariant passes[count].plans[end].merit.score
+        + selection_score(samples, limits.cutoff, stretches)
+      == best_score
+
     if passes[count].last_starts[end] is some(start) {
       stretches.push(Stretch { start, end })
       end = start

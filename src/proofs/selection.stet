@@ -1,14 +1,16 @@
 part of selection
 
-// The recurrence: whether `plan` is the best down to `end`, given the plans above it.
+// The recurrence: whether `plan` is the best down to `end`, given the plans above it, and the bases
+// that a stretch can be added to.
 spec fn is_best_plan(
   samples: [Sample],
   limits: Limits,
+  bases: [Plan],
   plans: [Plan],
   end: Size,
   plan: Plan,
 ) -> Bool {
-  require end <= plans.size
+  require end <= plans.size and end <= bases.size
 
   score = plan.merit.score
   is_reached = match plan.last_start {
@@ -16,41 +18,72 @@ spec fn is_best_plan(
     some(start) => start < end
       and is_allowed(samples, limits, Stretch { start, end })
       and score
-        == plans[start].merit.score + stretch_score(samples, limits.cutoff, Stretch { start, end })
+        == bases[start].merit.score + stretch_score(samples, limits.cutoff, Stretch { start, end })
   }
 
   is_reached and score >= 0 and every start in 0..end {
     score >= plans[start].merit.score
       and if is_allowed(samples, limits, Stretch { start, end }) {
         score
-          >= plans[start].merit.score
+          >= bases[start].merit.score
             + stretch_score(samples, limits.cutoff, Stretch { start, end })
       }
   }
 }
 
-spec fn are_best_plans(samples: [Sample], limits: Limits, plans: [Plan]) -> Bool {
-  plans.size <= samples.size + 1
+spec fn are_best_plans(samples: [Sample], limits: Limits, bases: [Plan], plans: [Plan]) -> Bool {
+  plans.size <= bases.size <= samples.size + 1
     and plans.size <= 1 << 56
-    and every end, plan in plans { is_best_plan(samples, limits, plans, end, plan) }
+    and every end, plan in plans { is_best_plan(samples, limits, bases, plans, end, plan) }
+}
+
+// Whether the plan scores no more than its own last step gives. A pass that builds on such plans
+// can take the same steps, so it never does worse than they do.
+spec fn is_earned(samples: [Sample], limits: Limits, plans: [Plan], end: Size) -> Bool {
+  require end < plans.size
+
+  score = plans[end].merit.score
+  match plans[end].last_start {
+    none => score <= if end == 0 { 0 } else { plans[end - 1].merit.score }
+    some(start) => start < end
+      and is_allowed(samples, limits, Stretch { start, end })
+      and score
+        <= plans[start].merit.score + stretch_score(samples, limits.cutoff, Stretch { start, end })
+  }
+}
+
+spec fn are_earned(samples: [Sample], limits: Limits, plans: [Plan]) -> Bool {
+  plans.size == samples.size + 1
+    and plans.size <= 1 << 56
+    and every end in 0..plans.size { is_earned(samples, limits, plans, end) }
+}
+
+// The first pass has no stretches, and each of the others builds on the one before.
+spec fn are_passes(samples: [Sample], limits: Limits, passes: [Pass]) -> Bool {
+  passes.size > 0
+    and (every pass in passes { pass.plans.size == samples.size + 1 })
+    and (every plan in passes[0].plans { plan.merit.score == 0 })
+    and every count in 1..passes.size {
+      are_best_plans(samples, limits, passes[count - 1].plans, passes[count].plans)
+    }
 }
 
 // Whether each value ranks its start, and a stretch from there to `end` is long enough.
-spec fn are_starts(profile: Profile, plans: [Plan], values: [Merit], end: Int) -> Bool {
+spec fn are_starts(profile: Profile, bases: [Plan], values: [Merit], end: Int) -> Bool {
   values.size <= end <= profile.samples.size
-    and values.size <= plans.size
+    and values.size <= bases.size
     and every start, value in values {
-      value.score == plans[start].merit.score - profile.score_above[start]
+      value.score == bases[start].merit.score - profile.score_above[start]
         and profile.samples[end - 1].to.units - profile.samples[start].from.units
           >= profile.limits.min_length.units
     }
 }
 
-proof fn window_has_allowed_starts(profile: Profile, plans: [Plan], values: [Merit], end: Size) {
+proof fn window_has_allowed_starts(profile: Profile, bases: [Plan], values: [Merit], end: Size) {
   spec samples = profile.samples
   spec limits = profile.limits
 
-  require end >= 1 and are_starts(profile, plans, values, end)
+  require end >= 1 and are_starts(profile, bases, values, end)
   require values.size == end
     or samples[end - 1].to.units - samples[values.size].from.units < limits.min_length.units
 
@@ -85,7 +118,7 @@ proof fn no_selection_beats_plan(
   other: [Stretch],
   end: Size,
 ) {
-  require are_best_plans(samples, limits, plans) and end < plans.size
+  require are_best_plans(samples, limits, plans, plans) and end < plans.size
   require is_uncapped_selection(samples, limits, other)
   require other.size == 0 or other[other.size - 1].end <= end
   claim selection_score(samples, limits.cutoff, other) <= plans[end].merit.score
@@ -93,5 +126,25 @@ proof fn no_selection_beats_plan(
 
   if other.last() is some(last) {
     no_selection_beats_plan(samples, limits, plans, other[..other.size - 1], last.start)
+  }
+}
+
+// The same induction, which goes back one pass for each stretch.
+proof fn no_selection_beats_pass(
+  samples: [Sample],
+  limits: Limits,
+  passes: [Pass],
+  other: [Stretch],
+  count: Int,
+  end: Size,
+) {
+  require are_passes(samples, limits, passes) and other.size <= count < passes.size
+  require is_uncapped_selection(samples, limits, other) and end <= samples.size
+  require other.size == 0 or other[other.size - 1].end <= end
+  claim selection_score(samples, limits.cutoff, other) <= passes[count].plans[end].merit.score
+  decreases other.size
+
+  if other.last() is some(last) {
+    no_selection_beats_pass(samples, limits, passes, other[..other.size - 1], count - 1, last.start)
   }
 }
