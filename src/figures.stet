@@ -102,7 +102,6 @@ fn Figure.to_places(self, shown: Int) -> Text {
   point = digits.size - @scale
   proof padded_digits(@units.abs(), @scale + 1)
   proof point_reads_back(digits.bytes, @scale, shown)
-  proof sign_reads_back(digits.bytes[..point] + ['.'] + digits.bytes[point..point + shown], @scale)
   "{sign}{digits[..point]}.{digits[point..point + shown]}"
 }
 

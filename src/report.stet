@@ -191,6 +191,8 @@ fn entries_of(profile: Profile, stretches: [Stretch], parts: [Parts]) -> List<En
   for at, stretch in stretches {
     invariant entries.size == rows_above(parts, at)
     invariant every entry in entries { entry.is_among(profile, stretches) }
+
+    // Rows are only added at the end, so each earlier stretch and its parts stay where they were.
     invariant every done in 0..at { lists_stretch(entries, rows_above(parts, done), done, parts) }
 
     entries.push(Entry { at, is_part: false, profile, span: stretch })

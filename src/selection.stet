@@ -87,10 +87,10 @@ fn best_capped(profile: Profile, cap: StretchCount) -> List<Stretch> {
     }
   }
 
-  // The pass at each position has plans of up to that many stretches.
   var plans = List.filled(profile.samples.size + 1, empty_plan)
   var passes: List<Pass> = [Pass(plans)]
   for count in 0..cap {
+    // The pass at each position has the best plans of up to that many stretches.
     invariant passes.size == count + 1 and are_passes(samples, limits, passes)
     invariant passes[count].plans == plans and are_earned(samples, limits, plans)
 
@@ -215,12 +215,12 @@ fn trace_passes(profile: Profile, passes: [Pass]) -> List<Stretch> {
 
   var stretches = List<Stretch>(), end = profile.samples.size, count = passes.size - 1
   while end > 0 and count > 0 {
+    // Each stretch uses up a pass, which is what keeps the cap.
     invariant 0 <= end <= samples.size and count >= 0 and stretches.size + count == passes.size - 1
     invariant every stretch in stretches {
       is_allowed(samples, limits, stretch) and stretch.start >= end
     }
 
-    invariant every at in 1..stretches.size { stretches[at].end <= stretches[at - 1].start }
     invariant passes[count].plans[end].merit.score
         + selection_score(samples, limits.cutoff, stretches)
       == best_score

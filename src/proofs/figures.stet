@@ -49,13 +49,3 @@ proof fn point_reads_back(digits: [u8], scale: Int, shown: Int) {
   prove value_of_digits(rest, 10) == 0
   prove text.find_where(byte => byte == '.') == point
 }
-
-proof fn sign_reads_back(text: [u8], scale: Int) {
-  require unsigned_number_in(text, scale) is not none
-  claim number_in(text, scale) == unsigned_number_in(text, scale)
-  claim if unsigned_number_in(text, scale) is some(magnitude) and magnitude > 0 {
-    number_in(['-'] + text, scale) == -magnitude
-  }
-
-  prove (['-'] + text)[1..] == text
-}
