@@ -9,6 +9,7 @@ from itertools import takewhile
 
 SAMPLE_COUNT = 100_000  # A kilometer of core, scanned every centimeter.
 LIMITS = "--cutoff 0.8 --min-length 5 --max-waste 3 --max-waste-run 2".split()
+PART_GRADE = 2
 
 
 def run_command(header, rows, options):
@@ -53,13 +54,16 @@ def veined_rows(generator, count):
     return rows
 
 
-def check_stretches(stretches, rows):
-    """Checks stretches that were selected under LIMITS."""
-    cutoff = Fraction("0.8")
-    samples = {Fraction(top): (Fraction(bottom), Fraction(grade)) for top, bottom, grade in rows}
+def by_top(rows):
+    return {Fraction(top): (Fraction(bottom), Fraction(grade)) for top, bottom, grade in rows}
+
+
+def check_stretches(stretches, samples, are_parts=False):
+    """Checks stretches that were selected under LIMITS, or their parts at PART_GRADE."""
+    cutoff, min_length = (PART_GRADE, 0) if are_parts else (Fraction("0.8"), 5)
 
     reached = 0
-    for top, bottom, length, grade, waste, score in stretches:
+    for top, bottom, length, grade, *waste_and_score in stretches:
         assert top >= reached, "stretches overlap"
         reached, metal, true_waste, waste_run = top, 0, 0, 0
         while reached < bottom:
@@ -72,16 +76,16 @@ def check_stretches(stretches, rows):
             reached = sample_bottom
 
         assert reached == bottom, "a sample is split"
-        assert length == bottom - top >= 5 and waste == true_waste <= 3
+        assert length == bottom - top >= min_length and true_waste <= 3
         assert cutoff <= grade <= metal / length < grade + Fraction(1, 1000)
-        assert score == metal - cutoff * length
+        assert waste_and_score == ([] if are_parts else [true_waste, metal - cutoff * length])
 
 
 def check_veined_hole():
     rows = veined_rows(random.Random(1), SAMPLE_COUNT)
     lines = run_command("from,to,grade", rows, LIMITS).stdout.splitlines()
     new_score, old_score, stretches = read_report(lines)
-    check_stretches(stretches, rows)
+    check_stretches(stretches, by_top(rows))
     assert len(stretches) > 1000
     assert new_score == sum(stretch[-1] for stretch in stretches) > old_score
 
@@ -93,9 +97,41 @@ def check_veined_hole():
         [[Fraction(cell) for cell in cells[-6:]] for cells in differences if cells[-7] == method]
         for method in ["new", "old"]
     )
-    check_stretches(old, rows)
+    check_stretches(old, by_top(rows))
     assert set(map(tuple, new)) <= set(map(tuple, stretches))
     assert sum(row[-1] for row in new) - sum(row[-1] for row in old) == sum(gains)
+
+
+def check_capped_hole():
+    rows = veined_rows(random.Random(3), SAMPLE_COUNT)
+    samples = by_top(rows)
+    uncapped = run_command("from,to,grade", rows, LIMITS).stdout.splitlines()
+
+    for cap in [10, 100]:
+        options = [*LIMITS, "--max-stretches", str(cap), "--including", str(PART_GRADE)]
+        report = run_command("from,to,grade", rows, options).stdout
+        totals, table, differences = (section.splitlines() for section in report.split("\n\n"))
+        new_score, old_score = (Fraction(line.split()[-1]) for line in totals[:2])
+        assert [int(line.split()[2]) for line in totals[:2]] == [cap, cap]
+        assert totals[2] == uncapped[0].replace("New method", "Without --max-stretches")
+
+        stretches, parts = [], []
+        for cells in map(str.split, table[1:]):
+            if cells[0] == "including":
+                parts[-1].append([Fraction(cell) for cell in cells[1:]])
+            else:
+                stretches.append([Fraction(cell) for cell in cells])
+                parts.append([])
+
+        check_stretches(stretches, samples)
+        assert len(stretches) == cap
+        assert new_score == sum(stretch[-1] for stretch in stretches) > old_score
+        for (top, bottom, *_), own in zip(stretches, parts):
+            check_stretches(own, samples, are_parts=True)
+            assert 0 < len(own) <= cap and top <= own[0][0] and own[-1][1] <= bottom
+
+        gains = [Fraction(cells[3]) for cells in map(str.split, differences) if cells[1] == "to"]
+        assert min(gains) < 0 and sum(gains) == new_score - old_score
 
 
 def check_many_holes():
@@ -124,7 +160,7 @@ def check_many_holes():
     count = 0
     for name, *lines in reports:
         new_score, old_score, stretches = read_report(lines)
-        check_stretches(stretches, holes[name])
+        check_stretches(stretches, by_top(holes[name]))
         assert new_score == sum(stretch[-1] for stretch in stretches) >= old_score
         count += len(stretches)
     assert count > 1000
@@ -141,7 +177,14 @@ def check_slow_shapes():
     assert new_score == 1000 and len(stretches) == SAMPLE_COUNT // 2
     assert run(striped, "--cutoff", "1", "--min-length", "2000", "--max-waste", "50") == (0, 0, [])
 
+    # One stretch's 50,000 rich samples have to be joined into ten parts.
+    options = "--cutoff 1 --max-stretches 10 --including 3".split()
+    report = run_command("from,to,grade", even_rows(lambda at: "2" if at % 2 else "5"), options)
+    assert report.stdout.startswith("New method: 1 stretch, score 2500.00\n")
+    assert report.stdout.count("including") == 10
+
 
 check_veined_hole()
+check_capped_hole()
 check_many_holes()
 check_slow_shapes()
