@@ -30,12 +30,34 @@ The report begins:
 *Waste* is core below the cutoff. A stretch's *score* is its length times the amount by which its
 grade exceeds the cutoff. Lengths and grades are in the table's own units.
 
+To report a hole as a few stretches, including their rich parts:
+
+    tmp/main example/assays.csv --grade au --cutoff 0.5 --max-stretches 1 --including 5
+
+That report begins:
+
+    Hole DH-01
+    New method: 1 stretch, score 15.815
+    Old method: 1 stretch, score 15.815
+    Without --max-stretches: 3 stretches, score 20.645
+
+                From     To  Length  Grade  Waste   Score
+               41.00  48.20    7.20  2.696   2.00  15.815
+    including  42.50  44.00    1.50  6.850
+
+With `--max-stretches`, the new method may join pieces across waste or leave ore out, and the old
+method keeps its highest-scoring stretches. The new method may give up one place to do better at
+another, so a gain can be negative. A stretch's *parts* are selected from it as if it were a whole
+hole, with the `--including` grade as the cutoff, no minimum length and the other limits unchanged.
+
 | Option | Meaning | Default |
 |-|-|-|
 | `--cutoff GRADE` | The lowest grade that isn't waste, and the lowest average for a stretch | required |
 | `--min-length LENGTH` | The shortest stretch | 0 |
 | `--max-waste LENGTH` | The most waste in one stretch | no limit |
 | `--max-waste-run LENGTH` | The longest unbroken waste in a stretch | no limit |
+| `--max-stretches N` | The most stretches in a hole, and the most parts in a stretch, from 1 to 100 | no limit |
+| `--including GRADE` | Show each stretch's parts that reach this grade, which must be above the cutoff | no parts |
 | `--grade COLUMN` | The column that has the grades | `grade` |
 | `--hole COLUMN` | The column that has the holes' names | `hole`, or another usual heading |
 | `--one-hole` | A table with no hole column is one hole. It can't be given with `--hole` | off |
@@ -59,15 +81,25 @@ the notes or the report couldn't be written, or the old selection broke the limi
 For any cleaned samples and any limits, the stretches that are selected:
 - never overlap, split a sample or bridge missing core
 - each meet the cutoff when recomputed exactly, and keep the minimum length and both waste limits
+- are no more than `--max-stretches`, and are the very same as with no cap if those are few enough
 - score at least as much as every other selection that keeps those rules, and so as the old one.
+
+A stretch's parts are whole samples from that stretch alone. They never overlap, each meets the
+`--including` grade when recomputed exactly, and they keep both waste limits and `--max-stretches`.
+No other such parts have more metal above that grade.
 
 In the report, reading the digits as they're written:
 - Every selected stretch has a row, with exactly the depths, length, waste and score of its samples.
 - The total beside each method's name is the sum of that method's scores.
-- A grade is never above the true one or below the cutoff, and is within 0.001 of the true one.
+- If the cap changed a hole's selection, a line has the count and score of a best one with no cap.
+- Below a stretch's row, each of its parts has a row with exactly its depths and length, unless it's
+  the whole stretch.
+- A grade is never above the true one or below the cutoff, and is within 0.001 of the true one. For
+  a part, the cutoff is the `--including` grade.
 - Every stretch that only one method chose is in a difference, and the methods disagree in each
   difference. It lists all of their stretches between its depths, under the right method.
-- A difference's gain is the new score there minus the old, and is never negative.
+- A difference's gain is the new score there minus the old. A hole's gains add up to its new total
+  minus its old, and none is negative without `--max-stretches`.
 
 From the cleaning to the output:
 - The samples are exactly the rows that the cleaning returned, each in its own hole.
@@ -77,8 +109,8 @@ From the cleaning to the output:
 
 The rules for a stretch are stated in src/rules.stet, and those for a row in src/report.stet. The
 proofs cover runs that finish. They start at what the Python returns and at the limits, once those
-are read from the options. They stop at the text of each cell: which heading a column has, lining up
-the columns, and what a note says are only tested.
+are read from the options. They stop at the text of each cell: which heading a column has, the word
+`including`, lining up the columns, and what a note says are only tested.
 
 ## What's checked on every run
 Nothing is proved about the Python. Its samples are checked to be in range, in order and free of
@@ -91,12 +123,15 @@ selection only if it breaks them.
 - Which columns are read, and that a table is refused if a column might hide its holes. Unknown,
   blank, repeated and nearly equal headings are tried, and compared with a plain model.
 - Which of a core's assays stands, and the notes on the others, for up to four rows in every order.
-- Which stretches the old method chooses. It's compared with a plain model.
+- Which stretches the old method chooses, and which it keeps under `--max-stretches`. It's compared
+  with a plain model.
 - The options, the exit codes, and the choice among selections with equal scores.
+- That `--including` changes no stretch, and that a hole that gave up nothing has no line to say so.
 - The report's layout, how many places it shows, and that a difference is no wider than it needs.
 - That the program finishes and doesn't crash, with numbers from the finest to the largest.
 
 Drawn tables of several untidy holes go through the whole command. Every word of their reports and
 notes is compared with a plain model, which searches every possible selection. The built program is
-run on a hole of 100,000 samples, which takes about two seconds, and on 2,000 holes with some 6,000
-notes. The stretches that it prints are recomputed from the table with exact fractions.
+run on a hole of 100,000 samples, which takes about three seconds with or without ten stretches and
+their parts, and on 2,000 holes with some 6,000 notes. The stretches and parts that it prints are
+recomputed from the table with exact fractions.

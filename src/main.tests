@@ -52,6 +52,22 @@ test "the example in README.md" with scenarios {
     == CommandResult { stdout, stderr }
 }
 
+test "the example of a cap and parts in README.md" with scenarios {
+  beginning = """
+    Hole DH-01
+    New method: 1 stretch, score 15.815
+    Old method: 1 stretch, score 15.815
+    Without --max-stretches: 3 stretches, score 20.645
+
+                From     To  Length  Grade  Waste   Score
+               41.00  48.20    7.20  2.696   2.00  15.815
+    including  42.50  44.00    1.50  6.850
+
+    """
+  expect run_on(example, "--grade au --cutoff 0.5 --max-stretches 1 --including 5").stdout
+    .starts_with(beginning)
+}
+
 fn options_for(limits: Limits, including: Measure?) -> Text {
   var options = "--cutoff {limits.cutoff} --min-length {limits.min_length}"
   if limits.max_waste is some(most) { options.add(" --max-waste {most}") }
