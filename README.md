@@ -81,7 +81,7 @@ the notes or the report couldn't be written, or the old selection broke the limi
 For any cleaned samples and any limits, the stretches that are selected:
 - never overlap, split a sample or bridge missing core
 - each meet the cutoff when recomputed exactly, and keep the minimum length and both waste limits
-- are no more than `--max-stretches`, and are the very same as with no cap if those are few enough
+- number no more than `--max-stretches`
 - score at least as much as every other selection that keeps those rules, and so as the old one.
 
 A stretch's parts are whole samples from that stretch alone. They never overlap, each meets the
@@ -126,7 +126,8 @@ selection only if it breaks them.
 - Which stretches the old method chooses, and which it keeps under `--max-stretches`. It's compared
   with a plain model.
 - The options, the exit codes, and the choice among selections with equal scores.
-- That `--including` changes no stretch, and that a hole that gave up nothing has no line to say so.
+- That a hole that's already within `--max-stretches` keeps its very stretches and gains no line,
+  and that `--including` changes no stretch.
 - The report's layout, how many places it shows, and that a difference is no wider than it needs.
 - That the program finishes and doesn't crash, with numbers from the finest to the largest.
 
