@@ -88,9 +88,9 @@ Reporting:
 - If the cleaning's notes can't be written to standard error, nothing is reported.
 - Depths, lengths and scores are exact. Grades are rounded down to 3 places, or to one more than the
   cutoff has if that's finer, up to 9.
-- A difference is a group of overlapping stretches on which the methods disagree. Its gain is the new
-  score there minus the old, and is 0 if they tie. It can be negative only with `--max-stretches`,
-  and is then written as in `-1.00`.
+- A difference is a group of overlapping stretches on which the methods disagree. Its gain is the
+  new score there minus the old, and is 0 if they tie. It can be negative only with
+  `--max-stretches`, and is then written as in `-1.00`.
 - If the new method would have more stretches without `--max-stretches`, a line under the old
   method's total gives that count and score. There's no such line for what the old method gave up.
 - Parts follow their stretch in the first table, in depth order, and one that's the whole stretch
