@@ -1,7 +1,11 @@
 # Notes
 
 ## Open questions
-None.
+- **May a grade read as below the cutoff, if `--grade-places` asks for too few places?** With a
+  cutoff of 0.5 and no places, 0.57 would read `0`, which rule 6 forbids. Rule 11 forbids the same
+  for a part and `--including`. The rules stand for now, so that grade reads `0.5`. Zeros then fill
+  out the rest of its column, where 2.696 reads `2.0`. It can't happen if N is at least as many
+  places as the cutoff and the `--including` grade have.
 
 ## Rules that must always hold
 1. No piece of core is reported twice: stretches never overlap, and nor do parts. Showing a part
@@ -21,6 +25,7 @@ None.
 11. A part is whole samples inside its own stretch, and meets the `--including` grade when it's
     recomputed exactly. Its reported grade is never above the true one, or below that grade.
 12. A hole's gains add up to exactly its new total minus its old.
+13. `--grade-places` changes only how grades are written, and no stretch, part, total, gain or note.
 
 ## Other rules
 Cleaning:
@@ -86,8 +91,10 @@ Selecting:
 
 Reporting:
 - If the cleaning's notes can't be written to standard error, nothing is reported.
-- Depths, lengths and scores are exact. Grades are rounded down to 3 places, or to one more than the
-  cutoff has if that's finer, up to 9.
+- Depths, lengths and scores are exact. Without `--grade-places`, grades are rounded down to 3
+  places, or to one more than the cutoff has if that's finer, up to 9.
+- With `--grade-places N`, each exact grade is rounded down to N places, and has no point if N is 0.
+  One that would then read as below the cutoff gets the fewest more places at which it doesn't.
 - A difference is a group of overlapping stretches on which the methods disagree. Its gain is the
   new score there minus the old, and is 0 if they tie. It can be negative only with
   `--max-stretches`, and is then written as in `-1.00`.
