@@ -7,9 +7,11 @@ import ./samples { Measure, Number, places }
 const least_places = 2
 const least_grade_places = 3
 
+pub type GradePlaces = Int where 0 <= it <= 9, "must be a whole number from 0 to 9"
+
 // A number that's written exactly, and is `units` divided by 10 to the power of `scale`.
 pub type Figure { pub readonly units: i128, pub readonly scale: Int, least_places: Int }
-  where 1 <= @least_places <= @scale <= 18
+  where 0 <= @least_places <= @scale <= 18
 
 // What a reader takes the text for, in units of that many decimal places. A number below zero
 // begins with a minus sign, and no other does.
@@ -21,10 +23,12 @@ pub spec fn number_in(text: [u8], scale: Int) -> Int? {
   if magnitude > 0 { -magnitude } else { none }
 }
 
-// It's none unless the text is digits, a point and more digits, with no more places than the scale.
+// It's none unless the text is digits, and then perhaps a point and more digits, with no more
+// places than the scale.
 spec fn unsigned_number_in(text: [u8], scale: Int) -> Int? {
   opaque
 
+  if are_digits(text) { return value_of_digits(text, 10) * pow10(scale) }
   point = try text.find_where(byte => byte == '.')
   (whole, fraction) = (text[..point], text[point + 1..])
   if not are_digits(whole) or not are_digits(fraction) or fraction.size > scale { return none }
@@ -42,26 +46,33 @@ pub fn Figure.of_score(score: Metal) -> Figure {
   Figure { units: score, scale: 2 * places, least_places }
 }
 
-// The length-weighted grade of core that has this score and length.
-pub fn Figure.of_grade(score: Metal, length: Int, cutoff: Measure) -> Figure {
+// The length-weighted grade of core that has this score and length, rounded down to the places that
+// were asked for, or else to the usual ones.
+pub fn Figure.of_grade(
+  score: Metal,
+  length: Int,
+  cutoff: Measure,
+  asked: GradePlaces? = none,
+) -> Figure {
   proved require score >= 0
   spec metal = score + cutoff.units * length
   claim result.scale == 9 and result.units >= cutoff.units
-  claim result.units * length <= metal < (result.units + 1_000_000) * length
+  claim result.units * length <= metal < (result.units + pow10(9 - (asked else 3))) * length
 
-  shown = (places_in(cutoff.units, places) + 1).clamp(least_grade_places, places)
-  units = rounded_grade(score, length, cutoff, step: Int.pow(10, places - shown))
-  Figure { units, scale: places, least_places: shown }
+  finest = score / length + cutoff.units
+  var shown: Int =
+    asked else (places_in(cutoff.units, places) + 1).clamp(least_grade_places, places)
+
+  // A grade must never read as below the cutoff, even if that takes more places than were asked
+  // for.
+  while rounded_down(finest, shown) < cutoff.units { shown += 1 }
+
+  Figure { units: rounded_down(finest, shown), scale: places, least_places: shown }
 }
 
-// Rounds the grade down to a whole number of steps above the cutoff.
-fn rounded_grade(score: Metal, length: Int, cutoff: Measure, step: Int) -> i128 {
-  require score >= 0 and length > 0 and step > 0
-  spec metal = score + cutoff.units * length
-  claim result >= cutoff.units
-  claim result * length <= metal < (result + step) * length
-
-  score / (i128(length) * step) * step + cutoff.units
+fn rounded_down(units: i128, shown: GradePlaces) -> i128 {
+  step = Int.pow(10, places - shown)
+  units / step * step
 }
 
 fn places_in(units: i128, scale: Int) -> Int {
@@ -81,14 +92,14 @@ fn places_in(units: i128, scale: Int) -> Int {
 
 // Whether nothing is lost by writing it with this many places.
 spec fn Figure.fits(self, shown: Int) -> Bool {
-  1 <= shown <= @scale and max(@units, -@units) % pow10(@scale - shown) == 0
+  0 <= shown <= @scale and max(@units, -@units) % pow10(@scale - shown) == 0
 }
 
 fn Figure.places_needed(self) -> Int {
-  claim 1 <= result <= @scale and every shown in result..=@scale { @fits(shown) }
+  claim 0 <= result <= @scale and every shown in result..=@scale { @fits(shown) }
 
   needed = places_in(@units.abs(), @scale)
-  prove every shown in max(needed, 1)..=@scale { @fits(shown) }
+  prove every shown in needed..=@scale { @fits(shown) }
 
   max(needed, @least_places)
 }
@@ -101,6 +112,7 @@ fn Figure.to_places(self, shown: Int) -> Text {
   digits = @units.abs().text().pad_start(@scale + 1, '0')
   point = digits.size - @scale
   proof padded_digits(@units.abs(), @scale + 1)
+  if shown == 0 { return "{sign}{digits[..point]}" }
   proof point_reads_back(digits.bytes, @scale, shown)
   "{sign}{digits[..point]}.{digits[point..point + shown]}"
 }

@@ -1,9 +1,9 @@
 const one = 1_000_000_000
 
 // The grade that's shown for core of length 3 with this much metal.
-fn grade_of(metal: Number, cutoff: Measure) -> Text {
+fn grade_of(metal: Number, cutoff: Measure, asked: GradePlaces? = none) -> Text {
   score = i128(metal.units - 3 * cutoff.units) * one
-  Figure.of_grade(score, 3 * one, cutoff).text()
+  Figure.of_grade(score, 3 * one, cutoff, asked).text()
 }
 
 test "depths and scores are written in full" {
@@ -30,6 +30,28 @@ test "a grade is rounded down, but never to below the cutoff" {
   expect grade_of(3, cutoff: 1) == "1.000"
 }
 
+test "a grade has the places that were asked for" {
+  expect grade_of(8.088, cutoff: 0.5, asked: 2) == "2.69"
+  expect grade_of(8.088, cutoff: 0.5, asked: 1) == "2.6"
+  expect grade_of(10.5, cutoff: 0.5, asked: 2) == "3.50"
+  expect grade_of(10, cutoff: 1, asked: 5) == "3.33333"
+  expect grade_of(10, cutoff: 1, asked: 9) == "3.333333333"
+}
+
+test "a grade with no places has no point, and keeps the zeros before it" {
+  expect grade_of(8.088, cutoff: 0.5, asked: 0) == "2"
+  expect grade_of(300, cutoff: 30, asked: 0) == "100"
+  expect grade_of(2, cutoff: 0, asked: 0) == "0"
+}
+
+test "a grade gets more places than were asked for only to reach the cutoff" {
+  expect grade_of(5.7, cutoff: 0.125, asked: 0) == "1"
+  expect grade_of(0.87, cutoff: 0.125, asked: 0) == "0.2"
+  expect grade_of(0.417, cutoff: 0.125, asked: 0) == "0.13"
+  expect grade_of(0.3777, cutoff: 0.125, asked: 0) == "0.125"
+  expect grade_of(1, cutoff: 0.333333333, asked: 8) == "0.333333333"
+}
+
 test "a measure reads back as it was" (measure: Measure) {
   expect Number.read(Figure.of_measure(measure.units).text()) == measure
 }
@@ -39,4 +61,17 @@ test "a written grade is from the cutoff to the true grade" (a: Measure, b: Meas
   score = i128(grade.units - cutoff.units) * length + extra
   shown = Number.read(Figure.of_grade(score, length, cutoff).text()) else panic("it's a number")
   expect cutoff <= shown <= grade and grade - shown < 0.001
+}
+
+test "a grade to any places is the true one cut short, and never below the cutoff" (
+  a: Measure,
+  b: Measure,
+  extra: u8,
+  asked: GradePlaces,
+) {
+  (cutoff, grade, length) = (min(a, b), max(a, b), 256)
+  score = i128(grade.units - cutoff.units) * length + extra
+  text = Figure.of_grade(score, length, cutoff, asked).text()
+  expect grade.text().starts_with(text) and (text.cut('.').1 else "").size >= asked
+  expect Number.read(text) is some(shown) and shown >= cutoff
 }
