@@ -4,6 +4,7 @@ import printf
 import system
 import unix { Stderr }
 import ./comparison { Comparison, GreedyBrokeLimits }
+import ./figures { GradePlaces }
 import ./old_module { BadTable, Layout, Note }
 import ./report
 import ./rules { Limits, StretchCount }
@@ -20,6 +21,7 @@ data Options {
   max_waste_run: Measure?,       // the longest unbroken waste in a stretch
   max_stretches: StretchCount?,  // the most stretches in one hole
   including: Measure?,           // show each stretch's parts that reach this grade
+  grade_places: GradePlaces?,    // round grades down to N places (0 to 9), never below the cutoff
   grade: Text = "grade",         // the column that has the grades
   hole: Text?,                   // the column that has the holes' names
   one_hole: Bool,                // read a table that has no hole column as one hole
@@ -35,6 +37,7 @@ Options is cli.Cli {
   max_waste_run as "--max-waste-run LENGTH",
   max_stretches as "--max-stretches N",
   including as "--including GRADE",
+  grade_places as "--grade-places N",
   grade as "--grade COLUMN",
   hole as "--hole COLUMN"
 }
@@ -71,14 +74,20 @@ fn print_notes(notes: [Note]) {
   if Stderr.write(notes.map(note_line).join("")) is not :done { fail NotesLost {} }
 }
 
-fn report_holes(holes: [Hole], limits: Limits, including: Measure?) -> Text {
+fn report_holes(
+  holes: [Hole],
+  limits: Limits,
+  including: Measure?,
+  grade_places: GradePlaces?,
+) -> Text {
   // Each hole is reported once and in order, under its own name and from its own samples.
-  claim before report.of_hole(name, comparison) {
+  claim before report.of_hole(name, comparison, asked) {
     holes.get(report.of_hole.calls.size) is some(hole)
       and name == hole.name
       and comparison.profile.samples == hole.samples
       and comparison.profile.limits == limits
       and comparison.including == including
+      and asked == grade_places
   }
 
   claim if succeeds and not holes.is_empty() {
@@ -87,8 +96,9 @@ fn report_holes(holes: [Hole], limits: Limits, including: Measure?) -> Text {
   }
 
   if holes.is_empty() { return "The table has no samples.\n" }
-  reports =
-    holes.map(hole => report.of_hole(hole.name, Comparison(hole.samples, limits, including)))
+  reports = holes.map(hole => {
+    report.of_hole(hole.name, Comparison(hole.samples, limits, including), grade_places)
+  })
 
   // Without this step, the proof needs the longer search.
   prove reports == report.of_hole.calls.map(call => call.result else "")
@@ -99,13 +109,13 @@ fn report_holes(holes: [Hole], limits: Limits, including: Measure?) -> Text {
 fn make_report(options: Options) -> Text {
   cleaned = SampleTable.read(io.read_text(options.table.path()), options.layout())
   print_notes(cleaned.notes)
-  report_holes(cleaned.holes, options.limits(), options.including)
+  report_holes(cleaned.holes, options.limits(), options.including, options.grade_places)
 }
 
 // What's printed is the report of all the cleaned holes, and only once all the notes are out.
 claim before io.write_stdout(text) {
   any SampleTable.read(_, _) returned cleaned {
-    are_printed(cleaned.notes) and any report_holes(holes, _, _) returned whole {
+    are_printed(cleaned.notes) and any report_holes(holes, _, _, _) returned whole {
       holes == cleaned.holes and text == whole.bytes
     }
   }

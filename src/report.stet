@@ -5,7 +5,7 @@ import printf
 import unicode
 import ./comparison { Comparison }
 import ./differences { Difference }
-import ./figures { Figure, number_in }
+import ./figures { Figure, GradePlaces, number_in }
 import ./parts { Parts }
 import ./profile { Profile }
 import ./rules { Stretch, is_allowed, selection_score }
@@ -15,7 +15,7 @@ const stretch_headings: List<Text> = ["From", "To", "Length", "Grade", "Waste", 
 const label_headings: List<Text> = ["Where they differ", "Gain", "Method"]
 const part_cell_count = 4  // A part's row ends with its grade.
 
-pub fn of_hole(name: Str, comparison: Comparison) -> Text {
+pub fn of_hole(name: Str, comparison: Comparison, grade_places: GradePlaces? = none) -> Text {
   claim name.is_empty() or result.starts_with("Hole {printf.replace_control_chars(name)}\n")
   claim result.contains("New method: {summary(comparison.profile, comparison.best)}\n")
   claim result.contains("Old method: {summary(comparison.profile, comparison.greedy)}\n")
@@ -26,17 +26,20 @@ pub fn of_hole(name: Str, comparison: Comparison) -> Text {
 
   // The first table is of the whole best selection and its parts, and the second is of all the
   // differences.
-  claim comparison.best.is_empty() or any stretches_table(given, shown, parts) returned laid_out {
-    given == comparison.profile
-      and shown == comparison.best
-      and parts == comparison.parts
-      and result.contains(laid_out)
-  }
+  claim comparison.best.is_empty()
+    or any stretches_table(given, shown, parts, asked) returned laid_out {
+      given == comparison.profile
+        and shown == comparison.best
+        and parts == comparison.parts
+        and asked == grade_places
+        and result.contains(laid_out)
+    }
 
   claim comparison.best == comparison.greedy
-    or any differences_table(given, shown) returned laid_out {
+    or any differences_table(given, shown, asked) returned laid_out {
       given == comparison.profile
         and differences.between(comparison.best, comparison.greedy) returned shown
+        and asked == grade_places
         and result.ends_with(laid_out)
     }
 
@@ -50,7 +53,7 @@ pub fn of_hole(name: Str, comparison: Comparison) -> Text {
 
   spec table_start = text.size + 1
   if not comparison.best.is_empty() {
-    text.add("\n{stretches_table(profile, comparison.best, comparison.parts)}")
+    text.add("\n{stretches_table(profile, comparison.best, comparison.parts, grade_places)}")
   }
 
   proof differences.selection_is_apart(profile.samples, profile.limits, comparison.best)
@@ -65,13 +68,13 @@ pub fn of_hole(name: Str, comparison: Comparison) -> Text {
   }
 
   if not found.is_empty() {
-    text.add("\n{differences_table(profile, found)}")
+    text.add("\n{differences_table(profile, found, grade_places)}")
   } else if not comparison.best.is_empty() {
     text.add("\nThe methods agree.\n")
   }
 
   // This says where the first table is, since the prover can't search the text for it.
-  prove every stretches_table(_, _, _) returned laid_out {
+  prove every stretches_table(_, _, _, _) returned laid_out {
     appears_at(text.bytes, laid_out.bytes, table_start)
   }
 
@@ -94,12 +97,18 @@ fn summary(profile: Profile, stretches: [Stretch]) -> Text {
   "{stretches.size.with_noun("stretch", "stretches")}, score {score}"
 }
 
-fn stretches_table(profile: Profile, stretches: [Stretch], parts: [Parts]) -> Text {
+fn stretches_table(
+  profile: Profile,
+  stretches: [Stretch],
+  parts: [Parts],
+  grade_places: GradePlaces?,
+) -> Text {
   proved require are_allowed(profile, stretches)
-  claim any stretch_rows(given, shown, their_parts) returned rows {
+  claim any stretch_rows(given, shown, their_parts, asked) returned rows {
     given == profile
       and shown == stretches
       and their_parts == parts
+      and asked == grade_places
       and if rows.size == stretches.size {
         lays_out(result, stretch_headings, rows)
       } else {
@@ -107,7 +116,7 @@ fn stretches_table(profile: Profile, stretches: [Stretch], parts: [Parts]) -> Te
       }
   }
 
-  rows = stretch_rows(profile, stretches, parts)
+  rows = stretch_rows(profile, stretches, parts, grade_places)
   if rows.size == stretches.size { return format_table([stretch_headings] + rows, []) }
   format_table([labeled(stretch_headings)] + rows.map(labeled), [:left])
 }
@@ -121,32 +130,66 @@ fn labeled(cells: List<Text>) -> List<Text> {
 }
 
 // Whether these cells, below stretch_headings, say what a reader would work out from the samples.
-spec fn is_row_of(cells: [Text], samples: [Sample], cutoff: Measure, stretch: Stretch) -> Bool {
-  if cells.size != 6 or not begins_row_of(cells, samples, cutoff, stretch) { return false }
+spec fn is_row_of(
+  cells: [Text],
+  samples: [Sample],
+  cutoff: Measure,
+  stretch: Stretch,
+  grade_places: GradePlaces?,
+) -> Bool {
+  if cells.size != 6 or not begins_row_of(cells, samples, cutoff, stretch, grade_places) {
+    return false
+  }
+
   core = samples[stretch.start..stretch.end]
   number_in(cells[4].bytes, 9) == rules.waste_of(core, cutoff)
     and number_in(cells[5].bytes, 18) == rules.metal_of(core) - cutoff.units * rules.length_of(core)
 }
 
 // A part's cutoff is the grade that it was selected for.
-spec fn is_part_row_of(cells: [Text], samples: [Sample], cutoff: Measure, part: Stretch) -> Bool {
-  cells.size == 4 and begins_row_of(cells, samples, cutoff, part)
+spec fn is_part_row_of(
+  cells: [Text],
+  samples: [Sample],
+  cutoff: Measure,
+  part: Stretch,
+  grade_places: GradePlaces?,
+) -> Bool {
+  cells.size == 4 and begins_row_of(cells, samples, cutoff, part, grade_places)
 }
 
-spec fn begins_row_of(cells: [Text], samples: [Sample], cutoff: Measure, stretch: Stretch) -> Bool {
+spec fn begins_row_of(
+  cells: [Text],
+  samples: [Sample],
+  cutoff: Measure,
+  stretch: Stretch,
+  grade_places: GradePlaces?,
+) -> Bool {
   if cells.size < 4 or stretch.end > samples.size { return false }
   core = samples[stretch.start..stretch.end]
   number_in(cells[0].bytes, 9) == samples[stretch.start].from.units
     and number_in(cells[1].bytes, 9) == samples[stretch.end - 1].to.units
     and number_in(cells[2].bytes, 9) == rules.length_of(core)
-    and is_grade_of(cells[3].bytes, rules.metal_of(core), rules.length_of(core), cutoff)
+    and is_grade_of(
+      cells[3].bytes,
+      rules.metal_of(core),
+      rules.length_of(core),
+      cutoff,
+      grade_places,
+    )
 }
 
-// It's never below the cutoff or above the true grade, and is within 0.001 of the true grade.
-spec fn is_grade_of(cell: [u8], metal: Int, length: Int, cutoff: Measure) -> Bool {
+// It's never below the cutoff or above the true grade. It's within 0.001 of the true grade, or
+// within one in the last place that was asked for.
+spec fn is_grade_of(
+  cell: [u8],
+  metal: Int,
+  length: Int,
+  cutoff: Measure,
+  grade_places: GradePlaces?,
+) -> Bool {
   number_in(cell, 9) is some(grade)
     and grade >= cutoff.units
-    and grade * length <= metal < (grade + 1_000_000) * length
+    and grade * length <= metal < (grade + pow10(9 - (grade_places else 3))) * length
 }
 
 // How many rows the first `count` stretches have, with their parts.
@@ -157,12 +200,17 @@ spec fn rows_above(parts: [Parts], count: Int) -> Int {
 }
 
 // Each stretch has a row, and its parts' rows follow it.
-fn stretch_rows(profile: Profile, stretches: [Stretch], parts: [Parts]) -> List<List<Text>> {
+fn stretch_rows(
+  profile: Profile,
+  stretches: [Stretch],
+  parts: [Parts],
+  grade_places: GradePlaces?,
+) -> List<List<Text>> {
   proved require are_allowed(profile, stretches)
   claim result.size == rows_above(parts, stretches.size)
   claim every at, stretch in stretches {
     row = rows_above(parts, at)
-    is_row_of(result[row], profile.samples, profile.limits.cutoff, stretch)
+    is_row_of(result[row], profile.samples, profile.limits.cutoff, stretch, grade_places)
       and if parts.get(at) is some(own) {
         every rank, part in own.shown() {
           is_part_row_of(
@@ -170,12 +218,13 @@ fn stretch_rows(profile: Profile, stretches: [Stretch], parts: [Parts]) -> List<
             own.profile.samples,
             own.profile.limits.cutoff,
             part,
+            grade_places,
           )
         }
       }
   }
 
-  entry_rows(profile, stretches, entries_of(profile, stretches, parts))
+  entry_rows(profile, stretches, entries_of(profile, stretches, parts), grade_places)
 }
 
 // A row shows the stretch at position `at`, or a part of it. A part has a profile of its own.
@@ -205,16 +254,21 @@ fn entries_of(profile: Profile, stretches: [Stretch], parts: [Parts]) -> List<En
   entries
 }
 
-fn entry_rows(profile: Profile, stretches: [Stretch], entries: [Entry]) -> List<List<Text>> {
+fn entry_rows(
+  profile: Profile,
+  stretches: [Stretch],
+  entries: [Entry],
+  grade_places: GradePlaces?,
+) -> List<List<Text>> {
   proved require every entry in entries { entry.is_among(profile, stretches) }
   claim result.size == entries.size
-  claim every row, entry in entries { entry.is_shown_by(result[row]) }
+  claim every row, entry in entries { entry.is_shown_by(result[row], grade_places) }
 
   tops = figures.column(entries.map(entry => top(entry.profile, entry.span)))
   bottoms = figures.column(entries.map(entry => bottom(entry.profile, entry.span)))
   lengths =
     figures.column(entries.map(entry => Figure.of_measure(entry.profile.length(entry.span))))
-  grades = figures.column(entries.map(entry => grade(entry.profile, entry.span)))
+  grades = figures.column(entries.map(entry => grade(entry.profile, entry.span, grade_places)))
   wastes = figures.column(stretches.map(stretch => Figure.of_measure(profile.waste(stretch))))
   scores = figures.column(stretches.map(stretch => Figure.of_score(profile.score(stretch))))
 
@@ -224,7 +278,7 @@ fn entry_rows(profile: Profile, stretches: [Stretch], entries: [Entry]) -> List<
     if entry.is_part { cells } else { cells + [wastes[entry.at], scores[entry.at]] }
   })
 
-  prove every row, entry in entries { entry.is_shown_by(rows[row]) } by {
+  prove every row, entry in entries { entry.is_shown_by(rows[row], grade_places) } by {
     rules.all_core_is_assayed_and_meets_cutoff(
       entry.profile.samples, entry.profile.limits, entry.span,
     )
@@ -233,10 +287,15 @@ fn entry_rows(profile: Profile, stretches: [Stretch], entries: [Entry]) -> List<
   rows
 }
 
-fn grade(profile: Profile, stretch: Stretch) -> Figure {
+fn grade(profile: Profile, stretch: Stretch, grade_places: GradePlaces?) -> Figure {
   proved require is_allowed(profile.samples, profile.limits, stretch)
 
-  Figure.of_grade(profile.score(stretch), profile.length(stretch), profile.limits.cutoff)
+  Figure.of_grade(
+    profile.score(stretch),
+    profile.length(stretch),
+    profile.limits.cutoff,
+    grade_places,
+  )
 }
 
 fn top(profile: Profile, stretch: Stretch) -> Figure {
@@ -247,16 +306,18 @@ fn bottom(profile: Profile, stretch: Stretch) -> Figure {
   Figure.of_measure(profile.samples[stretch.end - 1].to.units)
 }
 
-fn differences_table(profile: Profile, found: [Difference]) -> Text {
+fn differences_table(profile: Profile, found: [Difference], grade_places: GradePlaces?) -> Text {
   proved require every difference in found { can_show(profile, difference) }
-  claim any difference_rows(given, shown) returned rows {
+  claim any difference_rows(given, shown, asked) returned rows {
     given == profile
       and shown == found
+      and asked == grade_places
       and lays_out(result, label_headings + stretch_headings, rows)
   }
 
   headings = label_headings + stretch_headings
-  format_table([headings] + difference_rows(profile, found), [:left, :right, :left])
+  rows = difference_rows(profile, found, grade_places)
+  format_table([headings] + rows, [:left, :right, :left])
 }
 
 spec fn rows_for(found: [Difference]) -> Int {
@@ -264,7 +325,11 @@ spec fn rows_for(found: [Difference]) -> Int {
 }
 
 // Each difference has a row for each of its stretches, the new method's first.
-fn difference_rows(profile: Profile, found: [Difference]) -> List<List<Text>> {
+fn difference_rows(
+  profile: Profile,
+  found: [Difference],
+  grade_places: GradePlaces?,
+) -> List<List<Text>> {
   proved require every difference in found { can_show(profile, difference) }
   claim result.size == rows_for(found)
   claim every at, difference in found {
@@ -272,7 +337,7 @@ fn difference_rows(profile: Profile, found: [Difference]) -> List<List<Text>> {
       cells = result[rows_for(found[..at]) + row]
       cells.size >= 3
         and is_label_of(cells[..3], profile, difference, row)
-        and is_row_of(cells[3..], profile.samples, profile.limits.cutoff, stretch)
+        and is_row_of(cells[3..], profile.samples, profile.limits.cutoff, stretch, grade_places)
     }
   }
 
@@ -293,7 +358,7 @@ fn difference_rows(profile: Profile, found: [Difference]) -> List<List<Text>> {
     stretches.append(difference.best + difference.greedy)
   }
 
-  cells = stretch_rows(profile, stretches, parts: [])
+  cells = stretch_rows(profile, stretches, parts: [], grade_places)
   List.filled_by(cells.size, row => labels[row] + cells[row])
 }
 

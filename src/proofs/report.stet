@@ -19,11 +19,11 @@ spec fn lists_stretch(entries: [Entry], row: Int, at: Int, parts: [Parts]) -> Bo
     }
 }
 
-spec fn Entry.is_shown_by(self, cells: [Text]) -> Bool {
+spec fn Entry.is_shown_by(self, cells: [Text], grade_places: GradePlaces?) -> Bool {
   (samples, cutoff) = (@profile.samples, @profile.limits.cutoff)
   if @is_part {
-    is_part_row_of(cells, samples, cutoff, @span)
+    is_part_row_of(cells, samples, cutoff, @span, grade_places)
   } else {
-    is_row_of(cells, samples, cutoff, @span)
+    is_row_of(cells, samples, cutoff, @span, grade_places)
   }
 }
