@@ -68,12 +68,13 @@ test "the example of a cap and parts in README.md" with scenarios {
     .starts_with(beginning)
 }
 
-fn options_for(limits: Limits, including: Measure?) -> Text {
+fn options_for(limits: Limits, including: Measure?, grade_places: GradePlaces?) -> Text {
   var options = "--cutoff {limits.cutoff} --min-length {limits.min_length}"
   if limits.max_waste is some(most) { options.add(" --max-waste {most}") }
   if limits.max_waste_run is some(most) { options.add(" --max-waste-run {most}") }
   if limits.max_stretches is some(cap) { options.add(" --max-stretches {cap}") }
   if including is some(grade) { options.add(" --including {grade}") }
+  if grade_places is some(count) { options.add(" --grade-places {count}") }
   options
 }
 
@@ -82,17 +83,19 @@ test "each hole of a drawn table is reported from its own rows, with every note"
   small: SmallLimits,
   cap: SmallCap?,
   extra: Small?,
+  grade_places: GradePlaces?,
 ) with scenarios {
   (drawn, limits) = (DrawnTable(seed), small.limits(cap))
   including = extra.map(count => model.tenths(small.cutoff + count + 1))
-  outcome = run_on(drawn.text, options_for(limits, including))
+  outcome = run_on(drawn.text, options_for(limits, including, grade_places))
   expect outcome.exit_code == 0
   expect outcome.stderr == drawn.notes.map(note => "best-intervals: {note}\n").join("")
 
   reports = "\n{outcome.stdout}".split_text("\nHole ").list()[1..]
   expect reports.size == drawn.holes.size
   for at, hole in drawn.holes {
-    printed.expect_report("Hole {reports[at]}", hole.name, hole.samples, limits, including)
+    text = "Hole {reports[at]}"
+    printed.expect_report(text, hole.name, hole.samples, limits, including, grade_places)
   }
 }
 
@@ -743,4 +746,45 @@ test "--grade-places takes a whole number from 0 to 9" with scenarios {
 
 test "the help has --grade-places" with scenarios {
   expect run_on("", "--help").stdout.contains("--grade-places N")
+}
+
+test "with too few places, a grade gets just enough not to read as below the cutoff"
+    with scenarios {
+  table = """
+    hole,from,to,grade
+    A,0,1,0.57
+    A,2,3,2.696
+    B,0,1,2.696
+    """
+  stdout = """
+    Hole A
+    New method: 2 stretches, score 2.266
+    Old method: 2 stretches, score 2.266
+
+    From    To  Length  Grade  Waste  Score
+    0.00  1.00    1.00    0.5   0.00  0.070
+    2.00  3.00    1.00    2.0   0.00  2.196
+
+    The methods agree.
+
+    Hole B
+    New method: 1 stretch, score 2.196
+    Old method: 1 stretch, score 2.196
+
+    From    To  Length  Grade  Waste  Score
+    0.00  1.00    1.00      2   0.00  2.196
+
+    The methods agree.
+
+    """
+  expect run_on(table, "--cutoff 0.5 --grade-places 0") == CommandResult { stdout }
+}
+
+test "with too few places, a part's grade doesn't read as below --including" with scenarios {
+  table = "from,to,grade\n0,1,2\n1,2,5.139\n"
+  expect run_on(table, "--cutoff 1 --including 5.125 --grade-places 1").stdout.lines()[3..6] == [
+    "           From    To  Length  Grade  Waste  Score",
+    "           0.00  2.00    2.00   3.50   0.00  5.139",
+    "including  1.00  2.00    1.00   5.13",
+  ]
 }

@@ -1,5 +1,6 @@
 // Checks every word of a hole's printed report against the plain model.
 import decimal
+import ./figures { GradePlaces }
 import ./model { total }
 import ./rules { Limits, Stretch }
 import ./samples { Measure, Number, Sample }
@@ -13,6 +14,7 @@ pub fn expect_report(
   samples: [Sample],
   limits: Limits,
   including: Measure? = none,
+  grade_places: GradePlaces? = none,
 ) {
   lines = text.lines().filter(line => not line.is_empty()).map(without_padding)
 
@@ -28,15 +30,15 @@ pub fn expect_report(
 
   if not best.is_empty() { expected.push(stretch_headings) }
   for stretch in best {
-    expected.push(row(samples, limits, stretch))
+    expected.push(row(samples, limits, stretch, grade_places))
     if including is some(grade) {
-      expected.append(part_rows(samples[stretch.start..stretch.end], limits, grade))
+      expected.append(part_rows(samples[stretch.start..stretch.end], limits, grade, grade_places))
     }
   }
 
   if best != greedy {
     expected.push("Where they differ Gain Method {stretch_headings}")
-    expected.append(difference_rows(samples, limits, best, greedy))
+    expected.append(difference_rows(samples, limits, best, greedy, grade_places))
   } else if not best.is_empty() {
     expected.push("The methods agree.")
   }
@@ -53,10 +55,26 @@ fn exact(units: i128, places: decimal.Places = 9) -> Text {
   decimal.text(units, places).without_trailing_zeros()
 }
 
-fn rounded_down(grade_units: i128, cutoff: Number) -> Text {
+fn rounded_down(grade_units: i128, cutoff: Number, grade_places: GradePlaces?) -> Text {
+  if grade_places is some(asked) {
+    return cut_short(decimal.text(grade_units, 9), cutoff, asked)
+  }
+
   cutoff_places = (exact(cutoff.units).cut('.').1 else "").size
   places = (cutoff_places + 1).clamp(3, 9)
   exact(grade_units / Int.pow(10, 9 - places), places)
+}
+
+// Drops digits from the end, until only those that were asked for are left or the next would take
+// the grade below the cutoff.
+fn cut_short(grade: Str, cutoff: Number, asked: GradePlaces) -> Text {
+  shorter = grade[..grade.size - 1]
+  has_spare = (grade.cut('.').1 else "").size > asked
+  if has_spare and Number.read(shorter.trim_suffix(".")) is some(rest) and rest >= cutoff {
+    cut_short(shorter, cutoff, asked)
+  } else {
+    grade.trim_suffix(".").without_trailing_zeros()
+  }
 }
 
 fn summary(samples: [Sample], limits: Limits, stretches: [Stretch]) -> Text {
@@ -64,19 +82,24 @@ fn summary(samples: [Sample], limits: Limits, stretches: [Stretch]) -> Text {
   "{stretches.size} {noun}, score {exact(total(samples, limits, stretches), 18)}"
 }
 
-fn row(samples: [Sample], limits: Limits, stretch: Stretch) -> Text {
+fn row(samples: [Sample], limits: Limits, stretch: Stretch, grade_places: GradePlaces?) -> Text {
   core = samples[stretch.start..stretch.end]
   [
     exact(core[0].from.units),
     exact(core[core.size - 1].to.units),
     exact(model.length(core)),
-    rounded_down(model.metal(core) / model.length(core), limits.cutoff),
+    rounded_down(model.metal(core) / model.length(core), limits.cutoff, grade_places),
     exact(model.waste(core, limits)),
     exact(model.score(core, limits), 18),
   ].join(" ")
 }
 
-fn part_rows(core: [Sample], limits: Limits, grade: Measure) -> List<Text> {
+fn part_rows(
+  core: [Sample],
+  limits: Limits,
+  grade: Measure,
+  grade_places: GradePlaces?,
+) -> List<Text> {
   part_limits = Limits {
     cutoff: grade,
     max_waste: limits.max_waste,
@@ -86,7 +109,9 @@ fn part_rows(core: [Sample], limits: Limits, grade: Measure) -> List<Text> {
 
   parts = model.best_by_search(core, part_limits)
   if parts == [Stretch { start: 0, end: core.size }] { return [] }
-  parts.map(part => "including {row(core, part_limits, part).words().list()[..4].join(" ")}")
+  parts.map(part => {
+    "including {row(core, part_limits, part, grade_places).words().list()[..4].join(" ")}"
+  })
 }
 
 // Cuts the hole wherever neither method has a stretch across, and compares the pieces.
@@ -95,6 +120,7 @@ fn difference_rows(
   limits: Limits,
   best: [Stretch],
   greedy: [Stretch],
+  grade_places: GradePlaces?,
 ) -> List<Text> {
   var rows = List<Text>(), start = 0
   for end in 1..=samples.size {
@@ -102,8 +128,8 @@ fn difference_rows(
     in_best = best.filter(stretch => start <= stretch.start < end)
     in_greedy = greedy.filter(stretch => start <= stretch.start < end)
     if in_best != in_greedy {
-      var part = in_best.map(stretch => "new {row(samples, limits, stretch)}")
-      part.append(in_greedy.map(stretch => "old {row(samples, limits, stretch)}"))
+      var part = in_best.map(stretch => "new {row(samples, limits, stretch, grade_places)}")
+      part.append(in_greedy.map(stretch => "old {row(samples, limits, stretch, grade_places)}"))
       depths = "{exact(samples[start].from.units)} to {exact(samples[end - 1].to.units)}"
       gain = total(samples, limits, in_best) - total(samples, limits, in_greedy)
       part[0] = "{depths} {exact(gain, 18)} {part[0]}"

@@ -126,7 +126,7 @@ fn wide_measure(edit rng: random.Rng) -> Measure {
   Number.units(if rng.chance(0.3) { largest - units } else { units })
 }
 
-test "the whole report is exact for numbers of any size" (seed: u64) {
+test "the whole report is exact for numbers of any size" (seed: u64, grade_places: GradePlaces) {
   var rng = random.new(seed)
   depths = Set.of(List.filled_by(8, _ => wide_measure(edit rng))).keys().sorted()
   samples = List.filled_by(depths.size - 1, at => {
@@ -141,10 +141,49 @@ test "the whole report is exact for numbers of any size" (seed: u64) {
     max_stretches: each(none, 1),
   }
 
-  printed.expect_report(of_hole("A", Comparison(samples, limits)), "A", samples, limits)
+  plain = Comparison(samples, limits)
+  printed.expect_report(of_hole("A", plain), "A", samples, limits)
+  printed.expect_report(of_hole("A", plain, grade_places), "A", samples, limits, none, grade_places)
 
   including = wide_measure(edit rng)
   if including <= limits.cutoff { return }
-  text = of_hole("A", Comparison(samples, limits, including))
-  printed.expect_report(text, "A", samples, limits, including)
+  comparison = Comparison(samples, limits, including)
+  printed.expect_report(of_hole("A", comparison), "A", samples, limits, including)
+
+  text = of_hole("A", comparison, grade_places)
+  printed.expect_report(text, "A", samples, limits, including, grade_places)
+}
+
+// Returns the grades in a section of a report, and all of its other words.
+fn grades_and_rest(section: Str) -> (List<Text>, List<Text>) {
+  var grades = List<Text>(), rest = List<Text>()
+  for at, line in section.lines() {
+    var words: List<Text> = line.words().map(word => "{word}")
+    if at > 0 and section.contains("Grade") {
+      grades.push(words.remove(words.size - if words[0] == "including" { 1 } else { 3 }))
+    }
+
+    rest.append(words)
+  }
+
+  (grades, rest)
+}
+
+fn places_of(word: Str) -> Int { (word.cut('.').1 else "").size }
+
+test "only the grades change, and a column has no more places than were asked for or it needs" (
+  pieces: List<Piece>,
+  small: SmallLimits,
+  grade_places: GradePlaces,
+) {
+  limits = Limits { ..small.limits(cap: each(none, 2)), cutoff: each(0, 0.2, 0.225) }
+  comparison = Comparison(hole_of(pieces), limits, including: 0.375)
+  usual = of_hole("A", comparison).split_text("\n\n").map(grades_and_rest)
+  asked = of_hole("A", comparison, grade_places).split_text("\n\n").map(grades_and_rest)
+  expect asked.map(section => section.1) == usual.map(section => section.1)
+
+  for (grades, _) in asked {
+    needed = grades.map(cell => places_of(cell.without_trailing_zeros())).max() else continue
+    expect grades.all(cell => places_of(cell) == max(grade_places, needed))
+  }
 }
