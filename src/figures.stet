@@ -46,6 +46,14 @@ pub fn Figure.of_score(score: Metal) -> Figure {
   Figure { units: score, scale: 2 * places, least_places }
 }
 
+// A grade rounded down to this many places, or to the fewest more at which it meets the cutoff.
+pub spec fn cut_short(grade: Int, count: Int, cutoff: Measure) -> Int {
+  decreases max(9 - count, 0)
+
+  rounded = grade - grade % pow10(9 - count)
+  if rounded >= cutoff.units or count >= 9 { rounded } else { cut_short(grade, count + 1, cutoff) }
+}
+
 // The length-weighted grade of core that has this score and length, rounded down to the places that
 // were asked for, or else to the usual ones.
 pub fn Figure.of_grade(
@@ -55,22 +63,32 @@ pub fn Figure.of_grade(
   asked: GradePlaces? = none,
 ) -> Figure {
   proved require score >= 0
+  require length > 0
   spec metal = score + cutoff.units * length
   claim result.scale == 9 and result.units >= cutoff.units
   claim result.units * length <= metal < (result.units + pow10(9 - (asked else 3))) * length
+  claim if asked is some(count) { result.units == cut_short(metal / length, count, cutoff) }
 
   finest = score / length + cutoff.units
   var shown: Int =
     asked else (places_in(cutoff.units, places) + 1).clamp(least_grade_places, places)
 
-  // A grade must never read as below the cutoff, even if that takes more places than were asked
-  // for.
-  while rounded_down(finest, shown) < cutoff.units { shown += 1 }
+  // It must never read as below the cutoff, even if that takes more places than were asked for.
+  spec fewest = shown
+  while rounded_down(finest, shown) < cutoff.units {
+    invariant fewest <= shown <= 9
+    invariant cut_short(finest, shown, cutoff) == cut_short(finest, fewest, cutoff)
+
+    shown += 1
+  }
 
   Figure { units: rounded_down(finest, shown), scale: places, least_places: shown }
 }
 
 fn rounded_down(units: i128, shown: GradePlaces) -> i128 {
+  require units >= 0
+  claim result == units - units % pow10(9 - shown)
+
   step = Int.pow(10, places - shown)
   units / step * step
 }
@@ -112,7 +130,11 @@ fn Figure.to_places(self, shown: Int) -> Text {
   digits = @units.abs().text().pad_start(@scale + 1, '0')
   point = digits.size - @scale
   proof padded_digits(@units.abs(), @scale + 1)
-  if shown == 0 { return "{sign}{digits[..point]}" }
+  if shown == 0 {
+    proof whole_reads_back(digits.bytes, @scale)
+    return "{sign}{digits[..point]}"
+  }
+
   proof point_reads_back(digits.bytes, @scale, shown)
   "{sign}{digits[..point]}.{digits[point..point + shown]}"
 }

@@ -179,7 +179,7 @@ spec fn begins_row_of(
 }
 
 // It's never below the cutoff or above the true grade. It's within 0.001 of the true grade, or
-// within one in the last place that was asked for.
+// within one in the last place that was asked for, and is then the true grade cut short.
 spec fn is_grade_of(
   cell: [u8],
   metal: Int,
@@ -190,6 +190,9 @@ spec fn is_grade_of(
   number_in(cell, 9) is some(grade)
     and grade >= cutoff.units
     and grade * length <= metal < (grade + pow10(9 - (grade_places else 3))) * length
+    and if grade_places is some(count) {
+      length > 0 and grade == figures.cut_short(metal / length, count, cutoff)
+    }
 }
 
 // How many rows the first `count` stretches have, with their parts.

@@ -49,3 +49,18 @@ proof fn point_reads_back(digits: [u8], scale: Int, shown: Int) {
   prove value_of_digits(rest, 10) == 0
   prove text.find_where(byte => byte == '.') == point
 }
+
+// The same, where all of the places are cut off.
+proof fn whole_reads_back(digits: [u8], scale: Int) {
+  require are_digits(digits) and 0 <= scale < digits.size
+  require value_of_digits(digits, 10) % pow10(scale) == 0
+
+  spec whole = digits[..digits.size - scale]
+  claim unsigned_number_in(whole, scale) == value_of_digits(digits, 10)
+
+  spec rest = digits[digits.size - scale..]
+  prove digits == whole + rest
+  digits_join(whole, rest)
+  digits_are_small(rest)
+  prove value_of_digits(rest, 10) == 0
+}
