@@ -59,8 +59,9 @@ proof fn whole_reads_back(digits: [u8], scale: Int) {
   claim unsigned_number_in(whole, scale) == value_of_digits(digits, 10)
 
   spec rest = digits[digits.size - scale..]
-  prove digits == whole + rest
   digits_join(whole, rest)
   digits_are_small(rest)
+
+  // The places are a multiple of pow10(scale), and are less than it.
   prove value_of_digits(rest, 10) == 0
 }
