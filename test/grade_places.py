@@ -1,0 +1,59 @@
+#!/usr/bin/env python3
+"""Runs --grade-places on a hole of 100,000 samples, and recomputes its grades exactly."""
+
+import os
+import random
+import subprocess
+from fractions import Fraction
+from itertools import accumulate
+from pathlib import Path
+
+CUTOFF, PART_GRADE = "0.85", "2.125"
+OPTIONS = ["--cutoff", CUTOFF, "--including", PART_GRADE, "--min-length", "5", "--max-waste", "3"]
+
+# Each sample is a meter long, and its grade is in thousandths.
+generator = random.Random(1)
+grades = [int(1000 * generator.lognormvariate(-0.5, 1)) for _ in range(100_000)]
+metal_above = [0, *accumulate(grades)]
+rows = (f"{at},{at + 1},{grade // 1000}.{grade % 1000:03}\n" for at, grade in enumerate(grades))
+Path("table.csv").write_text("from,to,grade\n" + "".join(rows))
+
+
+def run(*options):
+    """Returns the totals, and the cells of each table."""
+    command = [os.environ["PROGRAM"], "table.csv", *OPTIONS, *options]
+    done = subprocess.run(command, capture_output=True, text=True, check=True, timeout=120)
+    totals, *tables = done.stdout.split("\n\n")
+    return totals, [[line.split() for line in table.splitlines()[1:]] for table in tables]
+
+
+def rounded_down(top, bottom, cutoff, places):
+    """Returns the grade in billionths, and how many places it takes to meet the cutoff."""
+    true_grade = Fraction(metal_above[bottom] - metal_above[top], 1000 * (bottom - top))
+    while int(true_grade * 10**places) < Fraction(cutoff) * 10**places:
+        places += 1
+    return int(true_grade * 10**places) * 10 ** (9 - places), places
+
+
+def check_table(table, usual_table, places):
+    assert len(table) == len(usual_table) > 1000
+    needed, written = {places}, set()
+    for cells, usual in zip(table, usual_table):
+        at, cutoff = (4, PART_GRADE) if cells[0] == "including" else (len(cells) - 3, CUTOFF)
+        assert cells[:at] + cells[at + 1 :] == usual[:at] + usual[at + 1 :]
+
+        top, bottom = (int(Fraction(cell)) for cell in cells[at - 3 : at - 1])
+        grade, own_places = rounded_down(top, bottom, cutoff, places)
+        assert Fraction(cells[at]) * 10**9 == grade
+        needed.add(own_places)
+        written.add(len(cells[at].partition(".")[2]))
+
+    assert written == {max(needed)}
+
+
+usual_totals, usual_tables = run()
+for places in [0, 9]:
+    totals, tables = run("--grade-places", str(places))
+    assert totals == usual_totals and len(tables) == 2
+    for table, usual_table in zip(tables, usual_tables):
+        check_table(table, usual_table, places)
