@@ -50,6 +50,15 @@ method keeps its highest-scoring stretches. The new method may give up one place
 another, so a gain can be negative. A stretch's *parts* are selected from it as if it were a whole
 hole, with the `--including` grade as the cutoff, no minimum length and the other limits unchanged.
 
+To give grades to the places that you publish, add `--grade-places N`. They're rounded down from the
+exact grade, so 2.696 reads `2.69` with 2, `2.6` with 1 and `2` with 0. Nothing else in the report
+changes.
+
+**A grade never reads as below the cutoff, even if that takes more than N places.** With a cutoff of
+0.5 and `--grade-places 0`, 0.57 reads `0.5` and not `0`. Zeros then fill out the rest of that
+column, where 2.696 reads `2.0`. The same goes for a part and the `--including` grade. If neither
+the cutoff nor that grade has more than N places, every grade has exactly N.
+
 | Option | Meaning | Default |
 |-|-|-|
 | `--cutoff GRADE` | The lowest grade that isn't waste, and the lowest average for a stretch | required |
@@ -58,6 +67,7 @@ hole, with the `--including` grade as the cutoff, no minimum length and the othe
 | `--max-waste-run LENGTH` | The longest unbroken waste in a stretch | no limit |
 | `--max-stretches N` | The most stretches in a hole, and the most parts in a stretch, from 1 to 100 | no limit |
 | `--including GRADE` | Show each stretch's parts that reach this grade, which must be above the cutoff | no parts |
+| `--grade-places N` | The decimal places that grades are rounded down to, from 0 to 9 | 3, or more for a fine cutoff |
 | `--grade COLUMN` | The column that has the grades | `grade` |
 | `--hole COLUMN` | The column that has the holes' names | `hole`, or another usual heading |
 | `--one-hole` | A table with no hole column is one hole. It can't be given with `--hole` | off |
@@ -94,8 +104,10 @@ In the report, reading the digits as they're written:
 - If the cap changed a hole's selection, a line has the count and score of a best one with no cap.
 - Below a stretch's row, each of its parts has a row with exactly its depths and length, unless it's
   the whole stretch.
-- A grade is never above the true one or below the cutoff, and is within 0.001 of the true one. For
-  a part, the cutoff is the `--including` grade.
+- A grade is never above the true one or below the cutoff. For a part, the cutoff is the
+  `--including` grade.
+- Without `--grade-places`, a grade is within 0.001 of the true one. With it, its value is the true
+  one rounded down to N places, or to the fewest more at which it meets the cutoff.
 - Every stretch that only one method chose is in a difference, and the methods disagree in each
   difference. It lists all of their stretches between its depths, under the right method.
 - A difference's gain is the new score there minus the old. A hole's gains add up to its new total
@@ -128,6 +140,7 @@ selection only if it breaks them.
 - The options, the exit codes, and the choice among selections with equal scores.
 - That a hole that's already within `--max-stretches` keeps its very stretches and gains no line,
   and that `--including` changes no stretch.
+- That a report has the same words and notes with `--grade-places` as without, but for its grades.
 - The report's layout, how many places it shows, and that a difference is no wider than it needs.
 - That the program finishes and doesn't crash, with numbers from the finest to the largest.
 
@@ -135,4 +148,4 @@ Drawn tables of several untidy holes go through the whole command. Every word of
 notes is compared with a plain model, which searches every possible selection. The built program is
 run on a hole of 100,000 samples, which takes about three seconds with or without ten stretches and
 their parts, and on 2,000 holes with some 6,000 notes. The stretches and parts that it prints are
-recomputed from the table with exact fractions.
+recomputed from the table with exact fractions, and so are a large hole's grades to 0 and 9 places.
