@@ -88,46 +88,57 @@ The exit code is 1 for a mistake in the table, 2 for a wrong option or an unread
 the notes or the report couldn't be written, or the old selection broke the limits.
 
 ## What's proved
-For any cleaned samples and any limits, the stretches that are selected:
+The proofs start from the cleaned samples, and from the limits that the selection and the report are
+given. They hold for every report that's printed. Three things are only tested: cleaning the table,
+passing your options on as you gave them, and that a good table gets a report at all.
+
+The new method's stretches:
 - never overlap, split a sample or bridge missing core
-- each meet the cutoff when recomputed exactly, and keep the minimum length and both waste limits
+- each meet the cutoff when recomputed exactly, and keep the minimum length and both waste limits.
+  The limits are for each stretch by itself, so two that touch may together hold more waste
 - number no more than `--max-stretches`
-- score at least as much as every other selection that keeps those rules, and so as the old one.
+- have the highest total score of any selection that keeps those rules, so it's never below the old
+  method's.
 
-A stretch's parts are whole samples from that stretch alone. They never overlap, each meets the
-`--including` grade when recomputed exactly, and they keep both waste limits and `--max-stretches`.
-No other such parts have more metal above that grade.
+A stretch's parts:
+- are whole samples from that stretch alone, and never overlap
+- each meet the `--including` grade when recomputed exactly, and keep both waste limits
+- number no more than `--max-stretches`
+- hold the most metal above that grade of any parts that keep those rules.
 
-In the report, reading the digits as they're written:
-- Every selected stretch has a row, with exactly the depths, length, waste and score of its samples.
+The figures in the report:
+- Each of the new method's stretches has a row, with exactly its depths, length, waste and score.
+- Below it, each of its parts has a row with exactly its depths and length, unless the part is the
+  whole stretch.
 - The total beside each method's name is the sum of that method's scores.
-- If the cap changed a hole's selection, a line has the count and score of a best one with no cap.
-- Below a stretch's row, each of its parts has a row with exactly its depths and length, unless it's
-  the whole stretch.
-- A grade is never above the true one or below the cutoff. For a part, the cutoff is the
-  `--including` grade.
-- Without `--grade-places`, a grade is within 0.001 of the true one. With it, its value is the true
-  one rounded down to N places, or to the fewest more at which it meets the cutoff.
-- Every stretch that only one method chose is in a difference, and the methods disagree in each
-  difference. It lists all of their stretches between its depths, under the right method.
+- If `--max-stretches` changed the new method's selection, a line gives the count and score of a
+  best selection without that option.
+- A grade is never above the true one, which is the length-weighted grade of the cleaned samples.
+  It's never below the cutoff, or for a part, the `--including` grade.
+- Without `--grade-places`, a grade is within 0.001 of the true one. With it, a grade equals the
+  true one rounded down to N places, or to the fewest more that meet the cutoff. Zeros that fill
+  out a column aren't digits of the true grade, so with N of 1, 2.696 may read `2.60`.
+
+The table of where the methods differ:
+- It has every stretch that only one method chose, and the methods disagree in each difference.
+- A difference lists all of both methods' stretches between its depths, each under the right method.
 - A difference's gain is the new score there minus the old. A hole's gains add up to its new total
   minus its old, and none is negative without `--max-stretches`.
 
-From the cleaning to the output:
+Nothing is lost after the cleaning:
 - The samples are exactly the rows that the cleaning returned, each in its own hole.
 - A report is printed only after every note that the cleaning returned has been written.
-- It has every hole that the cleaning returned, once and in order, under its own name and from its
-  own samples.
+- The report has every cleaned hole, once and in order, under its own name and from its own samples.
 
-The rules for a stretch are stated in src/rules.stet, and those for a row in src/report.stet. The
-proofs cover runs that finish. They start at what the Python returns and at the limits, once those
-are read from the options. They stop at the text of each cell: which heading a column has, the word
-`including`, lining up the columns, and what a note says are only tested.
+The proofs cover the text of each figure, but not the words and layout around it. Which heading a
+column has, the word `including`, lining up the columns, and what a note says are only tested. The
+rules for a stretch are stated in src/rules.stet, and those for a row in src/report.stet.
 
 ## What's checked on every run
-Nothing is proved about the Python. Its samples are checked to be in range, in order and free of
-overlaps, and its selection is checked against the rules above. It's proved that this refuses a
-selection only if it breaks them.
+Nothing is proved about the Python. The samples that it cleans are checked to be in range, in order
+and free of overlaps. The old method's stretches are checked against the rules above for the new
+method's, except for having the highest score. It's proved that they're refused only if they break
+one.
 
 ## What's only tested
 - The cleaning, including that it notes each row that it drops or changes, and keeps each row in its
