@@ -788,3 +788,68 @@ test "with too few places, a part's grade doesn't read as below --including" wit
     "including  1.00  2.00    1.00   5.13",
   ]
 }
+
+test "a grade isn't filled out with zeros to match one that needs more places" with scenarios {
+  table = """
+    hole,from,to,grade
+    A,0,1,2.696
+    A,2,3,0.27
+    A,4,5,12.04
+    A,5,6,0
+    A,6,7,0.26
+    """
+  stdout = """
+    Hole A
+    New method: 4 stretches, score 14.266
+    Old method: 3 stretches, score 14.016
+
+    From    To  Length  Grade  Waste   Score
+    0.00  1.00    1.00   2.6    0.00   2.446
+    2.00  3.00    1.00   0.27   0.00   0.020
+    4.00  5.00    1.00  12.0    0.00  11.790
+    6.00  7.00    1.00   0.26   0.00   0.010
+
+    Where they differ  Gain  Method  From    To  Length  Grade  Waste  Score
+    4.00 to 7.00       0.25  new     4.00  5.00    1.00  12.0    0.00  11.79
+                             new     6.00  7.00    1.00   0.26   0.00   0.01
+                             old     4.00  7.00    3.00   4.1    1.00  11.55
+
+    """
+  expect run_on(table, "--cutoff 0.25 --grade-places 1") == CommandResult { stdout }
+}
+
+test "a grade with no point lines up with the others, and ends a part's line" with scenarios {
+  table = """
+    hole,from,to,grade
+    A,0,1,9.87
+    A,1,2,0.6
+    A,3,4,0.57
+    A,5,6,5.7
+    A,6,7,1
+    """
+  stdout = """
+    Hole A
+    New method: 3 stretches, score 15.24
+    Old method: 3 stretches, score 15.24
+
+               From    To  Length  Grade  Waste  Score
+               0.00  2.00    2.00    5     0.00   9.47
+    including  0.00  1.00    1.00    9
+               3.00  4.00    1.00    0.5   0.00   0.07
+               5.00  7.00    2.00    3     0.00   5.70
+    including  5.00  6.00    1.00    5.7
+
+    The methods agree.
+
+    """
+  expect run_on(table, "--cutoff 0.5 --including 5.5 --grade-places 0") == CommandResult { stdout }
+}
+
+test "a part's grade isn't filled out to the places of a finer cutoff" with scenarios {
+  table = "from,to,grade\n0,1,1\n1,2,9.87654\n"
+  expect run_on(table, "--cutoff 0.125 --including 5").stdout.lines()[3..6] == [
+    "           From    To  Length   Grade  Waste     Score",
+    "           0.00  2.00    2.00  5.4382   0.00  10.62654",
+    "including  1.00  2.00    1.00  9.876",
+  ]
+}
