@@ -36,6 +36,12 @@ spec fn unsigned_number_in(text: [u8], scale: Int) -> Int? {
     + value_of_digits(fraction, 10) * pow10(scale - fraction.size)
 }
 
+// How many decimal places a number is written with.
+pub spec fn places_written(text: [u8]) -> Int {
+  point = text.find_where(byte => byte == '.') else return 0
+  text.size - point - 1
+}
+
 spec fn are_digits(text: [u8]) -> Bool {
   text.size > 0 and every byte in text { '0' <= byte <= '9' }
 }

@@ -44,12 +44,41 @@ pub fn expect_report(
   }
 
   expect lines == expected
+  expect text.lines().all(line => not line.ends_with(" "))
+  for section in text.split_text("\n\n") { expect_grades_lined_up(section.lines()) }
 }
 
-// Leaves out the spaces and zeros that line up the columns.
-fn without_padding(line: Str) -> Text {
-  line.words().map(word => word.without_trailing_zeros()).join(" ")
+// Splits a table's row into what's before its grade, the grade, and the rest.
+fn cut_at_grade(line: Str) -> (Str, Str, Str)? {
+  if line.starts_with("Hole ") or line.contains(":") or not line.bytes.any(b => b.is_digit()) {
+    return none
+  }
+
+  var end = line.size
+  if not line.starts_with("including") {
+    for _ in 0..2 { end = line[..end].cut_last(' ').0.trim_end().size }
+  }
+
+  start = (try line[..end].find_last(' ')) + 1
+  (line[..start], line[start..end], line[end..])
 }
+
+// The points are in one column, and the longest fraction ends where the heading does.
+fn expect_grades_lined_up(lines: [Str]) {
+  rows = lines.filter_map(cut_at_grade)
+  if rows.is_empty() { return }
+  expect Set.of(rows.map(((before, grade, _)) => before.size + grade.find_or_end('.'))).size == 1
+  expect rows.map(((before, grade, _)) => before.size + grade.size).max()
+    == lines[0].find_bytes("  Waste")
+}
+
+// Leaves out the spaces and zeros that line up the columns. A grade has no such zeros.
+fn without_padding(line: Str) -> Text {
+  (before, grade, after) = cut_at_grade(line) else (line, "", "")
+  (plain_words(before) + grade.words().map(word => "{word}") + plain_words(after)).join(" ")
+}
+
+fn plain_words(text: Str) -> List<Text> { text.words().map(word => word.without_trailing_zeros()) }
 
 fn exact(units: i128, places: decimal.Places = 9) -> Text {
   decimal.text(units, places).without_trailing_zeros()
@@ -62,7 +91,7 @@ fn rounded_down(grade_units: i128, cutoff: Number, grade_places: GradePlaces?) -
 
   cutoff_places = (exact(cutoff.units).cut('.').1 else "").size
   places = (cutoff_places + 1).clamp(3, 9)
-  exact(grade_units / Int.pow(10, 9 - places), places)
+  decimal.text(grade_units / Int.pow(10, 9 - places), places)
 }
 
 // Drops digits from the end, until only those that were asked for are left or the next would take
@@ -73,7 +102,7 @@ fn cut_short(grade: Str, cutoff: Number, asked: GradePlaces) -> Text {
   if has_spare and Number.read(shorter.trim_suffix(".")) is some(rest) and rest >= cutoff {
     cut_short(shorter, cutoff, asked)
   } else {
-    grade.trim_suffix(".").without_trailing_zeros()
+    grade.trim_suffix(".")
   }
 }
 

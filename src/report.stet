@@ -179,7 +179,8 @@ spec fn begins_row_of(
 }
 
 // It's never below the cutoff or above the true grade. It's within 0.001 of the true grade, or
-// within one in the last place that was asked for, and is then the true grade cut short.
+// within one in the last place that was asked for, and is then the true grade cut short. It's also
+// within one in the last place that's written, so each of its digits is the true grade's.
 spec fn is_grade_of(
   cell: [u8],
   metal: Int,
@@ -190,6 +191,7 @@ spec fn is_grade_of(
   number_in(cell, 9) is some(grade)
     and grade >= cutoff.units
     and grade * length <= metal < (grade + pow10(9 - (grade_places else 3))) * length
+    and metal < (grade + pow10(9 - figures.places_written(cell))) * length
     and if grade_places is some(count) {
       length > 0 and grade == figures.cut_short(metal / length, count, cutoff)
     }
