@@ -1,11 +1,7 @@
 # Notes
 
 ## Open questions
-- **May a grade read as below the cutoff, if `--grade-places` asks for too few places?** With a
-  cutoff of 0.5 and no places, 0.57 would read `0`, which rule 6 forbids. Rule 11 forbids the same
-  for a part and `--including`. The rules stand for now, so that grade reads `0.5`. Zeros then fill
-  out the rest of its column, where 2.696 reads `2.0`. It can't happen if N is at least as many
-  places as the cutoff and the `--including` grade have.
+None.
 
 ## Rules that must always hold
 1. No piece of core is reported twice: stretches never overlap, and nor do parts. Showing a part
@@ -26,6 +22,7 @@
     recomputed exactly. Its reported grade is never above the true one, or below that grade.
 12. A hole's gains add up to exactly its new total minus its old.
 13. `--grade-places` changes only how grades are written, and no stretch, part, total, gain or note.
+14. Every digit of a reported grade is a digit of the true grade.
 
 ## Other rules
 Cleaning:
@@ -104,5 +101,5 @@ Reporting:
   isn't shown. Only a table with a part has the first column, which has no heading and says
   `including` on a part's row. That row ends after its grade.
 - A part's grade is rounded down as a stretch's would be with the `--including` grade as the cutoff.
-  A column shows the same number of places all the way down, so a grade that was rounded to fewer
-  places than another is filled out with zeros.
+- Each grade is written with just the places that it was rounded to. Spaces line up the points, and
+  no line ends in a space. Any other column is filled out with zeros to the same number of places.

@@ -55,9 +55,9 @@ exact grade, so 2.696 reads `2.69` with 2, `2.6` with 1 and `2` with 0. Nothing 
 changes.
 
 **A grade never reads as below the cutoff, even if that takes more than N places.** With a cutoff of
-0.5 and `--grade-places 0`, 0.57 reads `0.5` and not `0`. Zeros then fill out the rest of that
-column, where 2.696 reads `2.0`. The same goes for a part and the `--including` grade. If neither
-the cutoff nor that grade has more than N places, every grade has exactly N.
+0.5 and `--grade-places 0`, 0.57 reads `0.5` and not `0`. Only a grade that needs more places gets
+them, so 2.696 still reads `2`. The same goes for a part and the `--including` grade. If neither the
+cutoff nor that grade has more than N places, every grade has exactly N.
 
 | Option | Meaning | Default |
 |-|-|-|
@@ -116,8 +116,8 @@ The figures in the report:
 - A grade is never above the true one, which is the length-weighted grade of the cleaned samples.
   It's never below the cutoff, or for a part, the `--including` grade.
 - Without `--grade-places`, a grade is within 0.001 of the true one. With it, a grade equals the
-  true one rounded down to N places, or to the fewest more that meet the cutoff. Zeros that fill
-  out a column aren't digits of the true grade, so with N of 1, 2.696 may read `2.60`.
+  true one rounded down to N places, or to the fewest more that meet the cutoff.
+- Every digit of a grade is a digit of the true one, even a zero at its end.
 
 The table of where the methods differ:
 - It has every stretch that only one method chose, and the methods disagree in each difference.

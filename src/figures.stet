@@ -10,8 +10,8 @@ const least_grade_places = 3
 pub type GradePlaces = Int where 0 <= it <= 9, "must be a whole number from 0 to 9"
 
 // A number that's written exactly, and is `units` divided by 10 to the power of `scale`.
-pub type Figure { pub readonly units: i128, pub readonly scale: Int, least_places: Int }
-  where 0 <= @least_places <= @scale <= 18
+pub type Figure { pub readonly units: i128, pub readonly scale: Int }
+  where least_places <= @scale <= 18
 
 // What a reader takes the text for, in units of that many decimal places. A number below zero
 // begins with a minus sign, and no other does.
@@ -46,11 +46,9 @@ spec fn are_digits(text: [u8]) -> Bool {
   text.size > 0 and every byte in text { '0' <= byte <= '9' }
 }
 
-pub fn Figure.of_measure(units: Int) -> Figure { Figure { units, scale: places, least_places } }
+pub fn Figure.of_measure(units: Int) -> Figure { Figure { units, scale: places } }
 
-pub fn Figure.of_score(score: Metal) -> Figure {
-  Figure { units: score, scale: 2 * places, least_places }
-}
+pub fn Figure.of_score(score: Metal) -> Figure { Figure { units: score, scale: 2 * places } }
 
 // A grade rounded down to this many places, or to the fewest more at which it meets the cutoff.
 pub spec fn cut_short(grade: Int, count: Int, cutoff: Measure) -> Int {
@@ -61,19 +59,17 @@ pub spec fn cut_short(grade: Int, count: Int, cutoff: Measure) -> Int {
 }
 
 // The length-weighted grade of core that has this score and length, rounded down to the places that
-// were asked for, or else to the usual ones.
-pub fn Figure.of_grade(
-  score: Metal,
-  length: Int,
-  cutoff: Measure,
-  asked: GradePlaces? = none,
-) -> Figure {
+// were asked for, or else to the usual ones. It isn't exact, so it's no Figure: a zero that was
+// added to it would be a false digit.
+pub fn grade_text(score: Metal, length: Int, cutoff: Measure, asked: GradePlaces? = none) -> Text {
   proved require score >= 0
   require length > 0
   spec metal = score + cutoff.units * length
-  claim result.scale == 9 and result.units >= cutoff.units
-  claim result.units * length <= metal < (result.units + pow10(9 - (asked else 3))) * length
-  claim if asked is some(count) { result.units == cut_short(metal / length, count, cutoff) }
+  claim number_in(result.bytes, 9) is some(grade)
+    and grade >= cutoff.units
+    and grade * length <= metal < (grade + pow10(9 - (asked else 3))) * length
+    and metal < (grade + pow10(9 - places_written(result.bytes))) * length
+    and if asked is some(count) { grade == cut_short(metal / length, count, cutoff) }
 
   finest = score / length + cutoff.units
   var shown: Int =
@@ -88,7 +84,7 @@ pub fn Figure.of_grade(
     shown += 1
   }
 
-  Figure { units: rounded_down(finest, shown), scale: places, least_places: shown }
+  Figure { units: rounded_down(finest, shown), scale: places }.to_places(shown)
 }
 
 fn rounded_down(units: i128, shown: GradePlaces) -> i128 {
@@ -125,12 +121,13 @@ fn Figure.places_needed(self) -> Int {
   needed = places_in(@units.abs(), @scale)
   prove every shown in needed..=@scale { @fits(shown) }
 
-  max(needed, @least_places)
+  max(needed, least_places)
 }
 
 fn Figure.to_places(self, shown: Int) -> Text {
   proved require @fits(shown)
   claim number_in(result.bytes, @scale) == @units
+  claim places_written(result.bytes) == shown
 
   sign = if @units < 0 { "-" } else { "" }
   digits = @units.abs().text().pad_start(@scale + 1, '0')

@@ -3,7 +3,7 @@ const one = 1_000_000_000
 // The grade that's shown for core of length 3 with this much metal.
 fn grade_of(metal: Number, cutoff: Measure, asked: GradePlaces? = none) -> Text {
   score = i128(metal.units - 3 * cutoff.units) * one
-  Figure.of_grade(score, 3 * one, cutoff, asked).text()
+  grade_text(score, 3 * one, cutoff, asked)
 }
 
 test "depths and scores are written in full" {
@@ -59,7 +59,7 @@ test "a measure reads back as it was" (measure: Measure) {
 test "a written grade is from the cutoff to the true grade" (a: Measure, b: Measure, extra: u8) {
   (cutoff, grade, length) = (min(a, b), max(a, b), 256)
   score = i128(grade.units - cutoff.units) * length + extra
-  shown = Number.read(Figure.of_grade(score, length, cutoff).text()) else panic("it's a number")
+  shown = Number.read(grade_text(score, length, cutoff)) else panic("it's a number")
   expect cutoff <= shown <= grade and grade - shown < 0.001
 }
 
@@ -71,7 +71,7 @@ test "a grade to any places is the true one cut short, and never below the cutof
 ) {
   (cutoff, grade, length) = (min(a, b), max(a, b), 256)
   score = i128(grade.units - cutoff.units) * length + extra
-  text = Figure.of_grade(score, length, cutoff, asked).text()
+  text = grade_text(score, length, cutoff, asked)
   expect grade.text().starts_with(text) and (text.cut('.').1 else "").size >= asked
   expect Number.read(text) is some(shown) and shown >= cutoff
 }

@@ -579,7 +579,7 @@ test "a part's grade never reads as below --including" with scenarios {
     Old method: 1 stretch, score 13.00
 
                From    To  Length   Grade  Waste  Score
-               0.00  4.00    4.00  4.2500   0.00  13.00
+               0.00  4.00    4.00  4.250    0.00  13.00
     including  1.00  4.00    3.00  5.1253
 
     The methods agree.
@@ -763,7 +763,7 @@ test "with too few places, a grade gets just enough not to read as below the cut
 
     From    To  Length  Grade  Waste  Score
     0.00  1.00    1.00    0.5   0.00  0.070
-    2.00  3.00    1.00    2.0   0.00  2.196
+    2.00  3.00    1.00    2     0.00  2.196
 
     The methods agree.
 
@@ -784,7 +784,7 @@ test "with too few places, a part's grade doesn't read as below --including" wit
   table = "from,to,grade\n0,1,2\n1,2,5.139\n"
   expect run_on(table, "--cutoff 1 --including 5.125 --grade-places 1").stdout.lines()[3..6] == [
     "           From    To  Length  Grade  Waste  Score",
-    "           0.00  2.00    2.00   3.50   0.00  5.139",
+    "           0.00  2.00    2.00   3.5    0.00  5.139",
     "including  1.00  2.00    1.00   5.13",
   ]
 }

@@ -69,7 +69,7 @@ fn expect_grades_lined_up(lines: [Str]) {
   if rows.is_empty() { return }
   expect Set.of(rows.map(((before, grade, _)) => before.size + grade.find_or_end('.'))).size == 1
   expect rows.map(((before, grade, _)) => before.size + grade.size).max()
-    == lines[0].find_bytes("  Waste")
+    == lines[0].find_bytes("Grade").map(start => start + "Grade".size)
 }
 
 // Leaves out the spaces and zeros that line up the columns. A grade has no such zeros.

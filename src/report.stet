@@ -12,7 +12,9 @@ import ./rules { Stretch, is_allowed, selection_score }
 import ./samples { Measure, Sample }
 
 const stretch_headings: List<Text> = ["From", "To", "Length", "Grade", "Waste", "Score"]
+const stretch_alignments: List<unicode.Align> = [:right, :right, :right, :left, :right, :right]
 const label_headings: List<Text> = ["Where they differ", "Gain", "Method"]
+const grade_column = 3
 const part_cell_count = 4  // A part's row ends with its grade.
 
 pub fn of_hole(name: Str, comparison: Comparison, grade_places: GradePlaces? = none) -> Text {
@@ -273,7 +275,7 @@ fn entry_rows(
   bottoms = figures.column(entries.map(entry => bottom(entry.profile, entry.span)))
   lengths =
     figures.column(entries.map(entry => Figure.of_measure(entry.profile.length(entry.span))))
-  grades = figures.column(entries.map(entry => grade(entry.profile, entry.span, grade_places)))
+  grades = entries.map(entry => grade(entry.profile, entry.span, grade_places))
   wastes = figures.column(stretches.map(stretch => Figure.of_measure(profile.waste(stretch))))
   scores = figures.column(stretches.map(stretch => Figure.of_score(profile.score(stretch))))
 
@@ -292,10 +294,10 @@ fn entry_rows(
   rows
 }
 
-fn grade(profile: Profile, stretch: Stretch, grade_places: GradePlaces?) -> Figure {
+fn grade(profile: Profile, stretch: Stretch, grade_places: GradePlaces?) -> Text {
   proved require is_allowed(profile.samples, profile.limits, stretch)
 
-  Figure.of_grade(
+  figures.grade_text(
     profile.score(stretch),
     profile.length(stretch),
     profile.limits.cutoff,
@@ -416,11 +418,45 @@ fn gain(profile: Profile, difference: Difference) -> Figure {
 // Whether the text is what the library made of these headings and all of these rows.
 spec fn lays_out(text: Str, headings: List<Text>, rows: List<List<Text>>) -> Bool {
   any unicode.format_table(given, _) returned laid_out {
-    given == [headings] + rows and text == laid_out
+    is_indented_from(given, [headings] + rows) and text == laid_out
+  }
+}
+
+// Whether it has the same cells, but for spaces in front of them.
+spec fn is_indented_from(indented: [List<Text>], rows: [List<Text>]) -> Bool {
+  indented.size == rows.size and every row, cells in rows {
+    indented[row].size == cells.size and every column, cell in cells {
+      indented[row][column] == cell
+        or any width: Int { indented[row][column] == cell.pad_start(width) }
+    }
   }
 }
 
 // The rows end with a stretch's cells, and `leading` aligns the columns before those.
 fn format_table(rows: [List<Text>], take leading: List<unicode.Align>) -> Text {
-  unicode.format_table(rows, leading + List.filled(stretch_headings.size, unicode.Align.right))
+  lined_up = with_points_lined_up(rows, leading.size + grade_column)
+  unicode.format_table(lined_up, leading + stretch_alignments)
 }
+
+// Indents a column's cells, so that aligning them left lines up their points and puts the heading
+// at the right. Spaces after them would be left at the end of a part's line.
+fn with_points_lined_up(rows: [List<Text>], column: Size) -> List<List<Text>> {
+  claim is_indented_from(result, rows)
+
+  var whole = 0, fraction = 0
+  for cells in rows[1..] {
+    whole = max(whole, cells[column].size - fraction_width(cells[column]))
+    fraction = max(fraction, fraction_width(cells[column]))
+  }
+
+  width = max(whole + fraction, rows[0][column].size)
+  List.filled_by(rows.size, row => {
+    var cells = rows[row]
+    spare = if row == 0 { 0 } else { fraction - fraction_width(cells[column]) }
+    cells[column] = cells[column].pad_start(width - spare)
+    cells
+  })
+}
+
+// This counts the point, if there is one.
+fn fraction_width(number: Str) -> Int { number.size - number.find_or_end('.') }

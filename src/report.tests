@@ -97,7 +97,7 @@ test "the parts are as the model says, for every hole of five samples" {
   }
 }
 
-test "parts share their columns' places, but each grade is rounded by its own cutoff" {
+test "parts share the depths' places, but each grade has those of its own cutoff" {
   samples: List<Sample> = [
     Sample { from: 0, to: 0.125, grade: 2 },
     Sample { from: 0.125, to: 1.125, grade: 6 },
@@ -107,13 +107,13 @@ test "parts share their columns' places, but each grade is rounded by its own cu
     == [
       "            From     To  Length    Grade  Waste       Score",
       "           0.000  3.125   3.125  6.48000   0.00  17.1246875",
-      "including  0.125  3.125   3.000  6.66600",
+      "including  0.125  3.125   3.000  6.666",
     ]
   expect of_hole("", Comparison(samples[..2], Limits { cutoff: 1 }, including: 5.0001))
       .lines()[3..6]
     == [
       "            From     To  Length    Grade  Waste  Score",
-      "           0.000  1.125   1.125  5.55500   0.00  5.125",
+      "           0.000  1.125   1.125  5.555     0.00  5.125",
       "including  0.125  1.125   1.000  6.00000",
     ]
 }
@@ -171,7 +171,7 @@ fn grades_and_rest(section: Str) -> (List<Text>, List<Text>) {
 
 fn places_of(word: Str) -> Int { (word.cut('.').1 else "").size }
 
-test "only the grades change, and a column has no more places than were asked for or it needs" (
+test "only the grades change, and each has no more places than were asked for or it needs" (
   pieces: List<Piece>,
   small: SmallLimits,
   grade_places: GradePlaces,
@@ -183,7 +183,8 @@ test "only the grades change, and a column has no more places than were asked fo
   expect asked.map(section => section.1) == usual.map(section => section.1)
 
   for (grades, _) in asked {
-    needed = grades.map(cell => places_of(cell.without_trailing_zeros())).max() else continue
-    expect grades.all(cell => places_of(cell) == max(grade_places, needed))
+    for cell in grades {
+      expect places_of(cell) == max(grade_places, places_of(cell.without_trailing_zeros()))
+    }
   }
 }

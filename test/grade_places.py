@@ -37,7 +37,6 @@ def rounded_down(top, bottom, cutoff, places):
 
 def check_table(table, usual_table, places):
     assert len(table) == len(usual_table) > 1000
-    needed, written = {places}, set()
     for cells, usual in zip(table, usual_table):
         at, cutoff = (4, PART_GRADE) if cells[0] == "including" else (len(cells) - 3, CUTOFF)
         assert cells[:at] + cells[at + 1 :] == usual[:at] + usual[at + 1 :]
@@ -45,10 +44,7 @@ def check_table(table, usual_table, places):
         top, bottom = (int(Fraction(cell)) for cell in cells[at - 3 : at - 1])
         grade, own_places = rounded_down(top, bottom, cutoff, places)
         assert Fraction(cells[at]) * 10**9 == grade
-        needed.add(own_places)
-        written.add(len(cells[at].partition(".")[2]))
-
-    assert written == {max(needed)}
+        assert len(cells[at].partition(".")[2]) == own_places
 
 
 usual_totals, usual_tables = run()
