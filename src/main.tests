@@ -853,3 +853,14 @@ test "a part's grade isn't filled out to the places of a finer cutoff" with scen
     "including  1.00  2.00    1.00  9.876",
   ]
 }
+
+test "a millimeter's gap is noted, and is still missing core" with scenarios {
+  expect run_on(
+    "hole,from,to,grade\nA,0,1,9\nA,1,2,9\nA,2.001,3,9\n",
+    "--cutoff 1 --min-length 2.5",
+  )
+    == CommandResult {
+      stdout: "Hole A\nNew method: 0 stretches, score 0.00\nOld method: 0 stretches, score 0.00\n",
+      stderr: "best-intervals: line 4: the gap from 2 to 2.001 above it counts as missing core\n",
+    }
+}
