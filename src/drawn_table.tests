@@ -112,6 +112,17 @@ fn notes_on(rows: [DrawnRow], at: Size) -> List<Text> {
     return ["line {at + 2}: repeats line {standing + 2}, so it's left out"]
   }
 
-  if row.reading is :plain { return [] }
-  ["{about_grade} is beyond the assay's range, and counts as {written(assay.grade)}"]
+  var notes = List<Text>()
+  if row.reading is not :plain {
+    notes.push("{about_grade} is beyond the assay's range, and counts as {written(assay.grade)}")
+  }
+
+  assayed = rows.filter(other => other.hole == row.hole and other.assay() is not none)
+  ends = assayed.map(other => other.sample.to).filter(end => end <= assay.from)
+  if ends.max() is some(end) and end < assay.from <= end + 0.1 {
+    gap = "the gap from {written(end)} to {written(assay.from)}"
+    notes.push("line {at + 2}: {gap} above it counts as missing core")
+  }
+
+  notes
 }

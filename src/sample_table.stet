@@ -18,6 +18,14 @@ pub fn SampleTable.read(text: Str, layout: Layout) -> SampleTable {
     }
   }
 
+  claim if succeeds {
+    any OldModule.clean(_, _) returned answer {
+      every at, hole in result.holes {
+        are_small_gaps_noted(hole.samples, answer.holes[at].rows, result.notes)
+      }
+    }
+  }
+
   cleaned = OldModule.clean(text, layout)
   holes = cleaned.holes.map(hole => Hole { name: hole.name, samples: read_samples(hole.rows) })
   SampleTable { holes, notes: cleaned.notes }
@@ -28,6 +36,18 @@ spec fn are_read_from(samples: [Sample], rows: [Row]) -> Bool {
     Number.read(row.top) == samples[at].from
       and Number.read(row.bottom) == samples[at].to
       and Number.read(row.grade) == samples[at].grade
+  }
+}
+
+// Each gap of 0.1 or less has a note on the deeper sample's line, which gives both depths.
+spec fn are_small_gaps_noted(samples: [Sample], rows: [Row], notes: [Note]) -> Bool {
+  samples.size == rows.size and every at in 1..rows.size {
+    if 0 < samples[at].from.units - samples[at - 1].to.units <= pow10(8) {
+      any note in notes {
+        note.line == rows[at].line
+          and note.message.starts_with("the gap from {rows[at - 1].bottom} to {rows[at].top} ")
+      }
+    }
   }
 }
 

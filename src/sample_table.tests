@@ -42,6 +42,23 @@ test "the largest and the finest numbers are accepted" {
     == [Sample { from: 0.000000001, to: 1_000_000_000, grade: 1_000_000_000 }]
 }
 
+test "a gap is noted just if it's 0.1 or less, at any depth and in either order" {
+  end: Number = each(0.000000001, 0.2, 0.7, 1, 1234.5, 999_999_998.999999999)
+  (gap, is_noted): (Number, Bool) = each(
+    (0, false),
+    (0.000000001, true),
+    (0.099999999, true),
+    (0.1, true),
+    (0.100000001, false),
+    (1, false),
+  )
+  (above, below) = ("0,{end},1\n", "{end + gap},1e9,1\n")
+  (rows, line) = each((above + below, 3), (below + above, 2))
+  note = Note { line, message: "the gap from {end} to {end + gap} above it counts as missing core" }
+  expect SampleTable.read("from,to,grade\n{rows}", Layout {}).notes
+    == if is_noted { [note] } else { [] }
+}
+
 // Few pieces, so that generated rows often repeat, overlap and touch.
 table Cell   | text: Str {
   zero       | "0"
