@@ -23,6 +23,7 @@ None.
 12. A hole's gains add up to exactly its new total minus its old.
 13. `--grade-places` changes only how grades are written, and no stretch, part, total, gain or note.
 14. Every digit of a reported grade is a digit of the true grade.
+15. No gap of 0.1 or less between kept samples goes without a note.
 
 ## Other rules
 Cleaning:
@@ -44,6 +45,8 @@ Cleaning:
 - A grade that's blank, negative, `-`, NA, N/A, NaN, NULL, NS, NR, IS, LC or LNR is no assay. That
   core is missing, as is any gap between samples, however small. Every negative grade is no assay,
   `-0.01` too.
+- A gap of 0.1 or less between a hole's kept samples is noted on the deeper one's line, after any
+  other note there, with both depths. That's so even if a row with no assay fills the gap.
 - A row with neither depth is a control sample, and is left out, along with the hole's name on it.
   Blank rows are skipped.
 - A quoted cell may span lines, and is then noted, and the table is accepted. Two stray quotes, such

@@ -75,8 +75,9 @@ cutoff nor that grade has more than N places, every grade has exactly N.
 The table is UTF-8 CSV with the columns `from`, `to` and the grade, and `hole` if it has several
 holes. A table with no hole column is refused if it has any other column, which might name the
 holes, until you give `--hole` or `--one-hole`. Rows may be in any order. Each row that cleaning
-changes or leaves out is noted on standard error. If the same core has several assays, the first
-that isn't a `>` reading stands, or else the highest `>` reading. NOTES.md has the rules.
+changes or leaves out is noted on standard error. So is each gap of 0.1 or less between kept
+samples, which may be a typing slip but is still missing core. If the same core has several assays,
+the first that isn't a `>` reading stands, or else the highest `>` reading. NOTES.md has the rules.
 
 Two things to check in your table:
 - **Write a grade below detection as `<0.01`, and not as `-0.01`.** Every negative grade means that
@@ -127,12 +128,15 @@ The table of where the methods differ:
 
 Nothing is lost after the cleaning:
 - The samples are exactly the rows that the cleaning returned, each in its own hole.
-- A report is printed only after every note that the cleaning returned has been written.
+- Each gap of 0.1 or less between a hole's samples has a note with both depths, on the line that the
+  cleaning gave for the deeper one.
+- A report is printed only after those notes, and all that the cleaning returned, have been written.
 - The report has every cleaned hole, once and in order, under its own name and from its own samples.
 
 The proofs cover the text of each figure, but not the words and layout around it. Which heading a
-column has, the word `including`, lining up the columns, and what a note says are only tested. The
-rules for a stretch are stated in src/rules.stet, and those for a row in src/report.stet.
+column has, the word `including`, lining up the columns, and the rest of what a note says are only
+tested. The rules for a stretch are stated in src/rules.stet, and those for a row in
+src/report.stet.
 
 ## What's checked on every run
 Nothing is proved about the Python. The samples that it cleans are checked to be in range, in order
@@ -146,6 +150,7 @@ one.
 - Which columns are read, and that a table is refused if a column might hide its holes. Unknown,
   blank, repeated and nearly equal headings are tried, and compared with a plain model.
 - Which of a core's assays stands, and the notes on the others, for up to four rows in every order.
+- That a gap over 0.1 has no note, and that the notes are in the table's order.
 - Which stretches the old method chooses, and which it keeps under `--max-stretches`. It's compared
   with a plain model.
 - The options, the exit codes, and the choice among selections with equal scores.

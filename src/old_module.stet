@@ -13,7 +13,7 @@ pub data Layout {
 pub data Row { line: Int, top: Text, bottom: Text, grade: Text }
 pub data CleanedHole { name: Text, rows: List<Row> }
 
-// Says how a row was changed, or why it was left out.
+// Says how a row was changed, why it was left out, or that there's a small gap above it.
 pub data Note { line: Int, message: Text }
 pub data CleanedTable { holes: List<CleanedHole>, notes: List<Note> }
 pub data BadTable { line: Int, message: Text }

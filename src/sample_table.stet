@@ -1,6 +1,9 @@
-// Reads a sample table. The old module cleans it, and what comes back is checked here.
-import ./old_module { BadTable, Layout, Note, OldModule, Row }
+// Reads a sample table. The old module cleans it, and what comes back is checked here. Small gaps
+// are noted here too, once the depths are known to be exact.
+import ./old_module { BadTable, CleanedHole, Layout, Note, OldModule, Row }
 import ./samples { Hole, Measure, Number, Sample, Samples }
+
+const widest_noted_gap: Number = 0.1
 
 pub data SampleTable { holes: List<Hole>, notes: List<Note> }
 
@@ -10,7 +13,9 @@ pub fn SampleTable.read(text: Str, layout: Layout) -> SampleTable {
     any OldModule.clean(given, given_layout) returned answer {
       given == text
         and given_layout == layout
-        and result.notes == answer.notes
+        and (any gap_notes(_, _) returned gaps {
+          is_permutation(result.notes, answer.notes + gaps)
+        })
         and result.holes.size == answer.holes.size
         and every at, hole in answer.holes {
           result.holes[at].name == hole.name and are_read_from(result.holes[at].samples, hole.rows)
@@ -28,7 +33,9 @@ pub fn SampleTable.read(text: Str, layout: Layout) -> SampleTable {
 
   cleaned = OldModule.clean(text, layout)
   holes = cleaned.holes.map(hole => Hole { name: hole.name, samples: read_samples(hole.rows) })
-  SampleTable { holes, notes: cleaned.notes }
+  var notes = cleaned.notes + gap_notes(holes, cleaned.holes)
+  notes.sort_by_int(note => note.line)
+  SampleTable { holes, notes }
 }
 
 spec fn are_read_from(samples: [Sample], rows: [Row]) -> Bool {
@@ -49,6 +56,42 @@ spec fn are_small_gaps_noted(samples: [Sample], rows: [Row], notes: [Note]) -> B
       }
     }
   }
+}
+
+// A small gap is likely to be a typing slip, and no stretch can cross it.
+fn gap_notes(holes: [Hole], cleaned: [CleanedHole]) -> List<Note> {
+  proved require holes.size == cleaned.size
+  proved require every at, hole in holes { hole.samples.size == cleaned[at].rows.size }
+  claim every at, hole in holes { are_small_gaps_noted(hole.samples, cleaned[at].rows, result) }
+
+  var notes = List<Note>()
+  for at, hole in holes {
+    invariant every done in 0..at {
+      are_small_gaps_noted(holes[done].samples, cleaned[done].rows, notes)
+    }
+
+    notes.append(gap_notes_in(hole.samples, cleaned[at].rows))
+  }
+
+  notes
+}
+
+fn gap_notes_in(samples: [Sample], rows: [Row]) -> List<Note> {
+  proved require samples.size == rows.size
+  claim are_small_gaps_noted(samples, rows, result)
+
+  var notes = List<Note>()
+  for at in 1..rows.size {
+    invariant rows.is_empty() or are_small_gaps_noted(samples[..at], rows[..at], notes)
+
+    if 0 < samples[at].from - samples[at - 1].to <= widest_noted_gap {
+      message =
+        "the gap from {rows[at - 1].bottom} to {rows[at].top} above it counts as missing core"
+      notes.push(Note { line: rows[at].line, message })
+    }
+  }
+
+  notes
 }
 
 fn read_samples(rows: [Row]) -> Samples {

@@ -5,7 +5,7 @@ import os
 import random
 import subprocess
 from fractions import Fraction
-from itertools import takewhile
+from itertools import pairwise, takewhile
 
 SAMPLE_COUNT = 100_000  # A kilometer of core, scanned every centimeter.
 LIMITS = "--cutoff 0.8 --min-length 5 --max-waste 3 --max-waste-run 2".split()
@@ -145,15 +145,23 @@ def check_many_holes():
     generator.shuffle(table)
     done = run_command("hole,from,to,grade", table, LIMITS)
 
-    holes, notes = {}, []
+    holes, notes, line_of = {}, {}, {}
     for line, (name, top, bottom, grade) in enumerate(table, start=2):
         rows = holes.setdefault(name, [])
         if grade == "LNR":
-            notes.append(f"line {line}: grade 'LNR' isn't an assay, so the row is left out")
+            notes[line] = "grade 'LNR' isn't an assay, so the row is left out"
         else:
             rows.append((top, bottom, grade))
+            line_of[name, top] = line
 
-    assert done.stderr.splitlines() == [f"best-intervals: {note}" for note in notes]
+    for name, rows in holes.items():
+        for (_, end, _), (top, _, _) in pairwise(sorted(rows, key=lambda row: Fraction(row[0]))):
+            if 0 < Fraction(top) - Fraction(end) <= Fraction("0.1"):
+                gap = f"the gap from {end} to {top}"
+                notes[line_of[name, top]] = f"{gap} above it counts as missing core"
+
+    expected = [f"best-intervals: line {line}: {notes[line]}" for line in sorted(notes)]
+    assert done.stderr.splitlines() == expected and done.stderr.count("the gap") > 100
     reports = [report.splitlines() for report in done.stdout.split("Hole ")[1:]]
     assert [lines[0] for lines in reports] == list(holes)
 
