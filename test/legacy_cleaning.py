@@ -3,6 +3,7 @@
 
 import re
 import sys
+import unicodedata
 import unittest
 from decimal import Decimal
 from itertools import combinations, combinations_with_replacement, permutations, product
@@ -75,6 +76,22 @@ def columns_meant(header, grade_name, hole_name, is_one_hole):
         return None
     columns = [column for [column] in found]
     return columns if len(set(columns)) == 4 else None
+
+
+# The names in a group differ only in case or by invisible characters.
+SAME_HOLE = [
+    ["DH1", "dh1", "DH\ufeff1", "d\u00adH1\u200b\u200e", "DH1 \u200b"],
+    ["DH-1"],
+    ["DH 1", "dh \u20601"],
+    ["DH\uff11"],
+    ["Straße", "STRASSE"],
+    ["É1", "é1"],
+    ["E1"],
+]
+
+
+def table_of_holes(names):
+    return "hole,from,to,grade\n" + "".join(f"{name},0,1,2\n" for name in names)
 
 
 def lines_named_in(notes):
@@ -171,6 +188,47 @@ class Cleaning(unittest.TestCase):
         holes, notes = clean("hole,from,to,grade\n" + "".join(f"{name},0,1,2\n" for name in names))
         self.assertEqual(holes, {name: [sample(at, 0, 1, 2)] for at, name in enumerate(names, 2)})
         self.assertEqual(notes, [])
+
+    def test_a_byte_order_mark_at_the_start_of_any_line_changes_nothing(self):
+        rows = [
+            ["hole", "from", "to", "grade"],
+            ["A", "0", "1", "2"],
+            [],
+            [" A", "0", "1", "3"],
+            ['"A"', '"1"', '"2"', '"4"'],
+        ]
+        choices = product(["", "\ufeff", "\ufeff\ufeff"], repeat=len(rows) + 1)
+        for marks, first, ending in product(choices, range(4), ["\n", "\r\n", "\r"]):
+            lines = [",".join(cells[first:] + cells[:first]) + ending for cells in rows] + [""]
+            text = "".join(mark + line for mark, line in zip(marks, lines))
+            self.assertEqual(clean(text), clean("".join(lines)), text)
+
+    def test_no_change_of_case_or_format_character_makes_another_hole(self):
+        for char in map(chr, range(sys.maxunicode + 1)):
+            others = {char.upper(), char.lower(), char.title()} - {char}
+            pairs = [(f"A{char}1", f"A{other}1") for other in others]
+            if unicodedata.category(char) == "Cf":
+                pairs += [("A1", name) for name in [f" {char}A1", f"A{char}1", f"A1{char}"]]
+            for names in pairs:
+                self.assertRaisesRegex(TableError, "only in case", clean, table_of_holes(names))
+
+    def test_a_table_is_refused_just_if_it_names_a_hole_in_two_ways(self):
+        """The message has the first two such names, and the first line of each."""
+        group_of = {name: at for at, group in enumerate(SAME_HOLE) for name in group}
+        kinds = ["0,1,2", "0,1,NS", ",,2"]
+        for rows in product(product(group_of, kinds), repeat=3):
+            text = "hole,from,to,grade\n" + "".join(f"{name},{rest}\n" for name, rest in rows)
+            named = [(line, name) for line, (name, rest) in enumerate(rows, 2) if rest != ",,2"]
+            messages = [
+                f"line {line}: hole {name!r} differs from {other!r} on line {other_line} "
+                "only in case or by invisible characters"
+                for (other_line, other), (line, name) in combinations(named, 2)
+                if name != other and group_of[name] == group_of[other]
+            ]
+            if messages:
+                self.assert_refused(text, messages[0])
+            else:
+                self.assertEqual(set(clean(text)[0]), {name for _, name in named}, text)
 
     def test_a_hole_with_no_assays_is_kept_but_a_control_sample_names_no_hole(self):
         holes, _ = clean("hole,from,to,grade\nB,,,1\nC,,,1\n,,,1\nA,0,1,NS\nB,0,1,0\n")
