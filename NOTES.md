@@ -24,6 +24,7 @@ None.
 13. `--grade-places` changes only how grades are written, and no stretch, part, total, gain or note.
 14. Every digit of a reported grade is a digit of the true grade.
 15. No gap of 0.1 or less between kept samples goes without a note.
+16. No report has two holes whose names differ only in case or by invisible characters.
 
 ## Other rules
 Cleaning:
@@ -39,8 +40,12 @@ Cleaning:
 - With no hole column, a table of just the depths and the grade is one hole. Any other column, even
   an empty one, refuses it unless `--one-hole` is given. That option changes nothing for a table
   that has a hole column.
-- Holes' names are compared exactly, and holes are reported in the order that they first appear,
-  even those with no assays or no ore.
+- Byte-order marks at the start of any line are ignored, even inside a quoted cell.
+- The table is refused if two holes' names differ, but are the same without case, Unicode's format
+  characters and then any spaces at their ends. `Straße` and `STRASSE` are such a pair. The message
+  gives the first pair, with the first line of each, and writes an invisible character as in
+  `\u200b`. Cases and format characters are those that the Python in use knows.
+- Holes are reported in the order that they first appear, even those with no assays or no ore.
 - A reading out of range counts as the least that it could be: `<0.01` is 0, and `>10` is 10.
 - A grade that's blank, negative, `-`, NA, N/A, NaN, NULL, NS, NR, IS, LC or LNR is no assay. That
   core is missing, as is any gap between samples, however small. Every negative grade is no assay,

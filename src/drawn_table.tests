@@ -9,7 +9,7 @@ pub data DrawnTable { text: Text, holes: List<Hole>, notes: List<Text> }
 type Reading = plain | below_range | above_range | no_assay | control
 data DrawnRow { hole: Text, sample: Sample, reading: Reading }
 
-const names: List<Text> = ["A", "a", "A 1", "B", "10", "9"]
+const names: List<Text> = ["A", "c", "A 1", "B", "10", "9"]
 const readings = [Reading.below_range, :above_range, :no_assay, :control]
 
 pub fn DrawnTable.new(seed: u64) -> DrawnTable {

@@ -174,8 +174,8 @@ class Cleaning(unittest.TestCase):
 
     def test_holes_are_kept_apart_under_any_heading_that_is_named(self):
         for heading, text in tables_of_two_holes():
-            # A byte-order mark is part of a heading, except at the start of the file.
-            name = heading[1:] if text.startswith("\ufeff") else heading
+            # A byte-order mark is part of a heading, except at the start of the line.
+            name = heading.lstrip("\ufeff") if text.startswith("\ufeff") else heading
             if name.strip():
                 self.assertEqual(clean(text, hole_heading=name), (TWO_HOLES, []), text)
 
@@ -183,9 +183,9 @@ class Cleaning(unittest.TestCase):
         text = "hole,bhid,DDH,from,to,grade\n,X,A,0,1,2\n,X,B,1,2,3\n"
         self.assertEqual(clean(text, hole_heading="ddh"), (TWO_HOLES, []))
 
-    def test_holes_are_told_apart_by_their_exact_names(self):
-        names = ["DH-1", "dh-1", "DH1", "DH_1", "DH 1", "DH-01"]
-        holes, notes = clean("hole,from,to,grade\n" + "".join(f"{name},0,1,2\n" for name in names))
+    def test_any_other_slip_in_a_name_makes_another_hole(self):
+        names = ["DH-1", "dh-2", "DH1", "DH_1", "DH 1", "DH-01"]
+        holes, notes = clean(table_of_holes(names))
         self.assertEqual(holes, {name: [sample(at, 0, 1, 2)] for at, name in enumerate(names, 2)})
         self.assertEqual(notes, [])
 

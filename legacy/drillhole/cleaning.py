@@ -3,6 +3,7 @@
 import csv
 import io
 import re
+import unicodedata
 from decimal import Decimal
 from itertools import combinations, groupby, pairwise
 from typing import NamedTuple
@@ -49,7 +50,7 @@ def clean(text, grade_heading="grade", hole_heading=None, is_one_hole=False):
     With no hole_heading, the usual ones are looked for. If the table has no hole column, its one
     hole is named "", and it may have other columns only if is_one_hole.
     """
-    holes, notes = {}, []
+    holes, notes, first_names = {}, [], {}
     rows = _rows(text, notes)
     header_line, header = next(rows, (1, None))
     if header is None:
@@ -81,6 +82,8 @@ def clean(text, grade_heading="grade", hole_heading=None, is_one_hole=False):
         sample = Sample(line, _depth(line, top), _depth(line, bottom), *_grade(line, grade, notes))
         if sample.top >= sample.bottom:
             raise TableError(line, f"from ({top}) has to be less than to ({bottom})")
+        if name not in holes:
+            _check_new_name(line, name, first_names)
         holes.setdefault(name, []).append(sample)
 
     cleaned = {name: _in_depth_order(samples, notes) for name, samples in holes.items()}
@@ -89,7 +92,8 @@ def clean(text, grade_heading="grade", hole_heading=None, is_one_hole=False):
 
 def _rows(text, notes):
     """Yields each row that isn't blank, with the line that it starts on."""
-    source = io.StringIO(text.removeprefix("\ufeff"), newline="")
+    # Each batch of rows that was appended may have brought a byte-order mark with it.
+    source = (line.lstrip("\ufeff") for line in io.StringIO(text, newline=""))
     reader = csv.reader(source, skipinitialspace=True, strict=True)
     line = 1
     try:
@@ -105,6 +109,19 @@ def _rows(text, notes):
             line = reader.line_num + 1
     except csv.Error as error:
         raise TableError(line, f"this isn't valid CSV: {error}") from error
+
+
+def _check_new_name(line, name, first_names):
+    """Refuses a name that a reader would take for an earlier hole's, and adds it to first_names."""
+    visible = "".join(char for char in name if unicodedata.category(char) != "Cf")
+
+    # An invisible character may have kept a space from being stripped. Folding alone would keep a
+    # dotless i apart from its capital.
+    key = visible.strip().upper().casefold()
+    other_line, other = first_names.setdefault(key, (line, name))
+    if other != name:
+        names = f"hole {name!r} differs from {other!r} on line {other_line}"
+        raise TableError(line, f"{names} only in case or by invisible characters")
 
 
 def _heading_key(heading):
