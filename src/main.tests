@@ -888,3 +888,24 @@ test "a table is refused if two holes differ only in case or invisibly" with sce
   expect run_on("hole,from,to,grade\nDH1,0,1,9\n{name},1,2,9\nDH1,2,3,9\n", "--cutoff 1")
     == CommandResult { exit_code: 1, stderr }
 }
+
+test "--grade Au doesn't read the fine fraction, Au(-)" with scenarios {
+  expect run_on("hole,from,to,Au (g/t),Au(-),Au(+)\nA,0,1,8,2,300\n", "--cutoff 1 --grade Au")
+    == CommandResult { exit_code: 1, stderr: "best-intervals: line 1: no column is named Au\n" }
+}
+
+test "--grade ignores a hyphen that joins two words, but not a minus sign" with scenarios {
+  table = "hole,from,to,Au(-) ppm,Au(+) ppm,Au-ppm\nA,0,1,2,300,8\n"
+  stdout = """
+    Hole A
+    New method: 1 stretch, score 7.00
+    Old method: 1 stretch, score 7.00
+
+    From    To  Length  Grade  Waste  Score
+    0.00  1.00    1.00  8.000   0.00   7.00
+
+    The methods agree.
+
+    """
+  expect run_on(table, "--cutoff 1 --grade au_ppm") == CommandResult { stdout }
+}
