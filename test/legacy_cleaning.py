@@ -57,6 +57,9 @@ def repeats_of_one_core():
 # The headings in a group differ only in case and punctuation.
 ALIKE = [["hole"], ["dhid"], ["from"], ["to"], ["Au", "au", "Au(-)"], ["DDH", "d_d_h"], ["-", "_"]]
 
+# In a grade's heading, these hyphens are minus signs, and so these match only themselves.
+WITH_MINUS = ["Au(-)", "-"]
+
 
 def columns_meant(header, grade_name, hole_name, is_one_hole):
     """Returns where the hole, from, to and grade are, or None if the table has to be refused."""
@@ -64,18 +67,28 @@ def columns_meant(header, grade_name, hole_name, is_one_hole):
     def among(headings):
         return [at for at, heading in enumerate(header) if heading and heading in headings]
 
-    def named(name):
-        return among([name]) or among([h for group in ALIKE if name in group for h in group])
+    def named(name, apart=()):
+        alike = [h for group in ALIKE if name in group for h in group]
+        return among([name]) or among([h for h in alike if h not in apart and name not in apart])
 
     holes = among(HOLE_HEADINGS) if hole_name is None else named(hole_name)
     if not holes and hole_name is None and (is_one_hole or len(header) == 3):
         holes = [None]
 
-    found = [holes, among(FROM_HEADINGS), among(TO_HEADINGS), named(grade_name)]
+    found = [holes, among(FROM_HEADINGS), among(TO_HEADINGS), named(grade_name, WITH_MINUS)]
     if any(len(columns) != 1 for columns in found):
         return None
     columns = [column for [column] in found]
     return columns if len(set(columns)) == 4 else None
+
+
+def as_grade_heading(heading):
+    """Returns the letters, digits and signs that another heading needs to be the same assay."""
+    return [
+        char.lower()
+        for before, char, after in zip(" " + heading, heading, heading[1:] + " ")
+        if char not in " _()" and not (char == "-" and before.isalnum() and after.isalnum())
+    ]
 
 
 # The names in a group differ only in case or by invisible characters.
@@ -155,6 +168,23 @@ class Cleaning(unittest.TestCase):
             else:
                 with self.assertRaisesRegex(TableError, "^line 1: ", msg=case):
                     clean(*case)
+
+    def test_the_grade_is_read_just_from_a_heading_with_the_same_minus_signs(self):
+        pieces = ["", "Au", "é", "7", "-", "+", " ", "_", "(", ")"]
+        names = ["au", "AU_7", "Au-7", "Au(-)", "Au - 7", "-au", "Au--7", "Au(+)", "7É", "É-7"]
+        headings = {"".join(parts).strip() for parts in product(pieces, repeat=4)} - {""}
+        for heading, name in product(headings, names):
+            text = f"from,to,{heading}\n0,1,2\n"
+            if as_grade_heading(heading) == as_grade_heading(name):
+                self.assertEqual(clean(text, name), ({"": [sample(2, 0, 1, 2)]}, []), (text, name))
+            else:
+                with self.assertRaisesRegex(TableError, "no column is named", msg=(text, name)):
+                    clean(text, name)
+
+    def test_any_hyphen_is_ignored_in_the_headings_of_the_hole_and_the_depths(self):
+        for name in [None, "hole_id", "-hole - id"]:
+            text = "Hole (-) ID,From-,- To,grade\nA,0,1,2\nB,1,2,3\n"
+            self.assertEqual(clean(text, hole_heading=name), (TWO_HOLES, []), name)
 
     def test_other_columns_are_ignored(self):
         text = "sample_id,hole_type,from,to,total,grade,grade_2\nS1,RC,1,2,9,3,high\n"
