@@ -79,6 +79,9 @@ changes or leaves out is noted on standard error. So is each gap of 0.1 or less 
 samples, which may be a typing slip but is still missing core. If the same core has several assays,
 the first that isn't a `>` reading stands, or else the highest `>` reading. NOTES.md has the rules.
 
+Headings match whatever their case and most punctuation, but a minus sign in the grade's has to
+match. So `--grade au_ppm` finds `Au-ppm`, and never `Au(-) ppm`.
+
 A byte-order mark at the start of any line is ignored. A table is refused if two holes' names still
 differ only in case or by invisible characters, as `DH1` and `dh1` do.
 
@@ -151,7 +154,8 @@ one.
 - The cleaning, including that it notes each row that it drops or changes, and keeps each row in its
   hole. Every no-assay code and heading in NOTES.md is tried, and so are stray quotes.
 - Which columns are read, and that a table is refused if a column might hide its holes. Unknown,
-  blank, repeated and nearly equal headings are tried, and compared with a plain model.
+  blank, repeated and nearly equal headings are tried, with and without minus signs, and compared
+  with a plain model.
 - That no two holes' names differ only in case or by invisible characters. Every letter's other cases
   and every format character are tried, and so are byte-order marks before any lines.
 - Which of a core's assays stands, and the notes on the others, for up to four rows in every order.

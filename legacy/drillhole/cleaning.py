@@ -129,18 +129,23 @@ def _heading_key(heading):
     return re.sub(r"[\s_()-]", "", heading).lower()
 
 
+def _grade_heading_key(heading):
+    """Keeps any hyphen that isn't between letters or digits, since "Au(-)" isn't the assay "Au"."""
+    return re.sub(r"[\s_()]|(?<=[^\W_])-(?=[^\W_])", "", heading).lower()
+
+
 def _columns(line, header, grade_heading, hole_heading):
     """Returns the positions of the hole, from, to and grade. The hole's may be None."""
     if hole_heading is None:
         hole_column = _column(line, header, HOLE_HEADINGS, is_required=False)
     else:
-        hole_column = _named_column(line, header, hole_heading)
+        hole_column = _named_column(line, header, hole_heading, _heading_key)
 
     columns = {
         "hole": hole_column,
         "from": _column(line, header, FROM_HEADINGS),
         "to": _column(line, header, TO_HEADINGS),
-        "grade": _named_column(line, header, grade_heading),
+        "grade": _named_column(line, header, grade_heading, _grade_heading_key),
     }
     for first, second in combinations(columns, 2):
         if (at := columns[first]) == columns[second]:
@@ -149,16 +154,16 @@ def _columns(line, header, grade_heading, hole_heading):
     return list(columns.values())
 
 
-def _named_column(line, header, name):
+def _named_column(line, header, name, key):
     """Finds a column that the user named. An exact heading wins over looser matches."""
     if not name.strip():
         raise TableError(line, "a blank name matches no column")
-    return header.index(name) if header.count(name) == 1 else _column(line, header, (name,))
+    return header.index(name) if header.count(name) == 1 else _column(line, header, (name,), key)
 
 
-def _column(line, header, names, is_required=True):
-    keys = {_heading_key(name) for name in names}
-    found = [at for at, heading in enumerate(header) if heading and _heading_key(heading) in keys]
+def _column(line, header, names, key=_heading_key, is_required=True):
+    keys = {key(name) for name in names}
+    found = [at for at, heading in enumerate(header) if heading and key(heading) in keys]
     if len(found) > 1:
         raise TableError(line, f"more than one column is named {' or '.join(names)}")
     if not found and is_required:
