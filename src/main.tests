@@ -909,3 +909,21 @@ test "--grade ignores a hyphen that joins two words, but not a minus sign" with 
     """
   expect run_on(table, "--cutoff 1 --grade au_ppm") == CommandResult { stdout }
 }
+
+test "a repeat's note gives both grades, and says which stands" with scenarios {
+  table = "hole,from,to,grade,type\nA,0,1,8.5,STANDARD\nA,0,1,0.02,CORE\n"
+  stdout = """
+    Hole A
+    New method: 1 stretch, score 7.50
+    Old method: 1 stretch, score 7.50
+
+    From    To  Length  Grade  Waste  Score
+    0.00  1.00    1.00  8.500   0.00   7.50
+
+    The methods agree.
+
+    """
+  stderr = "best-intervals: line 3: repeats line 2, so it's left out: "
+    + "grade '8.5' stands, not '0.02'\n"
+  expect run_on(table, "--cutoff 1") == CommandResult { stdout, stderr }
+}
