@@ -109,7 +109,8 @@ fn notes_on(rows: [DrawnRow], at: Size) -> List<Text> {
 
   standing = standing_assay(rows, row)
   if standing != at {
-    return ["line {at + 2}: repeats line {standing + 2}, so it's left out"]
+    grades = "grade '{rows[standing].cell()}' stands, not '{row.cell()}'"
+    return ["line {at + 2}: repeats line {standing + 2}, so it's left out: {grades}"]
   }
 
   var notes = List<Text>()

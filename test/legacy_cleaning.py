@@ -43,7 +43,8 @@ def tables_of_two_holes():
         yield heading, "".join(",".join(cells) + "\n" for cells in rows)
 
 
-ASSAYS = {"2": 2, "85.2": "85.2", "<20": 0, ">9": 9, ">10": 10, "> 1e1": 10, ">100": 100}
+ASSAYS = {"2": 2, "85.2": "85.2", "+.20e1": 2, "<20": 0}
+ASSAYS |= {">9": 9, ">10": 10, "> 1e1": 10, ">100": 100}
 
 
 def repeats_of_one_core():
@@ -303,13 +304,14 @@ class Cleaning(unittest.TestCase):
                 elif line < kept.line:
                     self.assertTrue(cell.startswith(">"), text)
 
-    def test_an_assay_that_is_left_out_has_one_note_which_names_the_line_that_stands(self):
+    def test_an_assay_that_is_left_out_has_one_note_with_both_grades_as_written(self):
         for text, assays in repeats_of_one_core():
             holes, notes = clean(text)
             [kept] = holes[""]
             for line, cell in assays.items():
                 if line != kept.line:
-                    expected = [f"repeats line {kept.line}, so it's left out"]
+                    grades = f"grade '{assays[kept.line]}' stands, not '{cell}'"
+                    expected = [f"repeats line {kept.line}, so it's left out: {grades}"]
                 elif cell[0] in "<>":
                     reason = f"grade '{cell}' is beyond the assay's range"
                     expected = [f"{reason}, and counts as {ASSAYS[cell]}"]
