@@ -62,8 +62,8 @@ Cleaning:
 - Of rows with the same hole and depths, the first assay that isn't a `>` reading stands, even if
   it's below that reading, or is a `<` reading. If all are `>` readings, the highest stands, and of
   equal ones the first.
-- Each assay that's left out has one note, which names the line that stands. If its row has a quoted
-  cell that spans lines, that's noted as well.
+- Each assay that's left out has one note, which names the line that stands, and gives both grades
+  as the table writes them. If its row has a quoted cell that spans lines, that's noted as well.
 - Any other overlap refuses the whole table, even with a row that has no assay. So does an
   unreadable number, a negative depth, a `to` that isn't past its `from`, a blank hole name or a row
   with the wrong number of cells.

@@ -77,7 +77,8 @@ holes. A table with no hole column is refused if it has any other column, which 
 holes, until you give `--hole` or `--one-hole`. Rows may be in any order. Each row that cleaning
 changes or leaves out is noted on standard error. So is each gap of 0.1 or less between kept
 samples, which may be a typing slip but is still missing core. If the same core has several assays,
-the first that isn't a `>` reading stands, or else the highest `>` reading. NOTES.md has the rules.
+the first that isn't a `>` reading stands, or else the highest `>` reading. The note on each of the
+others gives both grades. NOTES.md has the rules.
 
 Headings match whatever their case and most punctuation, but a minus sign in the grade's has to
 match. So `--grade au_ppm` finds `Au-ppm`, and never `Au(-) ppm`.

@@ -254,8 +254,9 @@ test "a re-assay replaces a reading that's above the range, in either order" wit
     The methods agree.
 
     """
+  stderr = "best-intervals: {note}, so it's left out: grade '85.2' stands, not '>10'\n"
   expect run_on("hole,from,to,grade\nA,0,1,2\n{rows}", "--cutoff 1")
-    == CommandResult { stdout, stderr: "best-intervals: {note}, so it's left out\n" }
+    == CommandResult { stdout, stderr }
 }
 
 test "a > reading gives way to a higher one or any other assay, and a < to none" with scenarios {
@@ -284,14 +285,14 @@ test "a > reading gives way to a higher one or any other assay, and a < to none"
 
     """
   stderr = """
-    best-intervals: line 2: repeats line 3, so it's left out
+    best-intervals: line 2: repeats line 3, so it's left out: grade '>100' stands, not '>10'
     best-intervals: line 3: grade '>100' is beyond the assay's range, and counts as 100
-    best-intervals: line 4: repeats line 3, so it's left out
+    best-intervals: line 4: repeats line 3, so it's left out: grade '>100' stands, not '>50'
     best-intervals: line 5: grade '<0.01' is beyond the assay's range, and counts as 0
-    best-intervals: line 6: repeats line 5, so it's left out
-    best-intervals: line 7: repeats line 9, so it's left out
+    best-intervals: line 6: repeats line 5, so it's left out: grade '<0.01' stands, not '7'
+    best-intervals: line 7: repeats line 9, so it's left out: grade '9.5' stands, not '>10'
     best-intervals: line 8: grade 'NS' isn't an assay, so the row is left out
-    best-intervals: line 10: repeats line 9, so it's left out
+    best-intervals: line 10: repeats line 9, so it's left out: grade '9.5' stands, not '12'
 
     """
   expect run_on(table, "--cutoff 1 --max-waste 0") == CommandResult { stdout, stderr }

@@ -24,8 +24,8 @@ FROM_HEADINGS = ["from", "depth_from", "from_m"]
 TO_HEADINGS = ["to", "depth_to", "to_m"]
 
 
-def sample(line, top, bottom, grade, out_of_range=""):
-    return Sample(line, Decimal(top), Decimal(bottom), Decimal(grade), out_of_range)
+def sample(line, top, bottom, grade, written=None):
+    return Sample(line, Decimal(top), Decimal(bottom), Decimal(grade), written or str(grade))
 
 
 TWO_HOLES = {"A": [sample(2, 0, 1, 2)], "B": [sample(3, 1, 2, 3)]}
@@ -133,7 +133,7 @@ class Cleaning(unittest.TestCase):
         holes, notes = clean(text, "AU")
         self.assertEqual(list(holes), ["B", "A"])
         self.assertEqual(holes["B"], [sample(5, 9, 10, 1), sample(2, 10, 11, 2)])
-        self.assertEqual(holes["A"], [sample(4, 0, 1, "0.05")])
+        self.assertEqual(holes["A"], [sample(4, 0, 1, "0.05", "5e-2")])
         self.assertEqual(notes, [])
 
     def test_headings_match_however_they_are_punctuated(self):

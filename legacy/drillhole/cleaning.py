@@ -25,7 +25,7 @@ class Sample(NamedTuple):
     top: Decimal
     bottom: Decimal
     grade: Decimal | None  # Only none while the table is being cleaned.
-    out_of_range: str = ""  # The grade's cell, if it's a < or > reading.
+    written: str = ""  # The grade's cell.
 
 
 class Note(NamedTuple):
@@ -79,7 +79,8 @@ def clean(text, grade_heading="grade", hole_heading=None, is_one_hole=False):
         if hole_column is not None and not name:
             raise TableError(line, "the hole has no name")
 
-        sample = Sample(line, _depth(line, top), _depth(line, bottom), *_grade(line, grade, notes))
+        depths = _depth(line, top), _depth(line, bottom)
+        sample = Sample(line, *depths, _grade(line, grade, notes), grade)
         if sample.top >= sample.bottom:
             raise TableError(line, f"from ({top}) has to be less than to ({bottom})")
         if name not in holes:
@@ -183,24 +184,21 @@ def _depth(line, cell):
 
 
 def _grade(line, cell, notes):
-    """Returns a Sample's grade, which is the one that the cell vouches for, and its out_of_range.
-
-    The grade is None if the sample wasn't assayed.
-    """
+    """Returns the grade that the cell vouches for, or None if the sample wasn't assayed."""
     reading = _number(cell)
     if reading is not None and reading >= 0:
-        return reading, ""
+        return reading
 
     # Databases write negative numbers, such as -99, as codes.
     if reading is not None or cell.lower() in NO_ASSAY_CODES:
         notes.append(Note(line, f"grade {cell!r} isn't an assay, so the row is left out"))
-        return None, ""
+        return None
 
     sign, limit = cell[0], _number(cell[1:].strip())
     if sign not in "<>" or limit is None or limit < 0:
         raise TableError(line, f"{cell!r} isn't a grade")
 
-    return (Decimal(0) if sign == "<" else limit), cell
+    return Decimal(0) if sign == "<" else limit
 
 
 def _depths(sample):
@@ -225,15 +223,16 @@ def _choose_assay(assays, notes):
     """Returns the one that stands of a core's assays, which are in the table's order."""
     # A > reading only says that the core was too rich to measure, so any other assay outranks it.
     for chosen in assays:
-        if not chosen.out_of_range.startswith(">"):
+        if not chosen.written.startswith(">"):
             break
     else:
         chosen = max(assays, key=lambda assay: assay.grade)  # Of equal ones, this is the first.
 
     for assay in assays:
         if assay is not chosen:
-            notes.append(Note(assay.line, f"repeats line {chosen.line}, so it's left out"))
-        elif assay.out_of_range:
-            reason = f"grade {assay.out_of_range!r} is beyond the assay's range"
+            which = f"grade {chosen.written!r} stands, not {assay.written!r}"
+            notes.append(Note(assay.line, f"repeats line {chosen.line}, so it's left out: {which}"))
+        elif assay.written[0] in "<>":
+            reason = f"grade {assay.written!r} is beyond the assay's range"
             notes.append(Note(assay.line, f"{reason}, and counts as {assay.grade:f}"))
     return chosen
