@@ -95,6 +95,14 @@ Two things to check in your table:
 The exit code is 1 for a mistake in the table, 2 for a wrong option or an unreadable file, and 3 if
 the notes or the report couldn't be written, or the old selection broke the limits.
 
+## Limits
+- Gaps over 0.1 aren't noted.
+- Any slip in a name but its case or an invisible character, such as `DH-1` for `DH1`, makes another
+  hole. Equal names are one hole, even from two projects.
+- A usual hole heading, such as `dhid`, is trusted unless `--hole` is given.
+- A standard that has depths is read as core, and a re-assay in another column isn't read.
+- Of a repeated option, the last wins.
+
 ## What's proved
 The proofs start from the cleaned samples, and from the limits that the selection and the report are
 given. They hold for every report that's printed. Three things are only tested: cleaning the table,
