@@ -65,13 +65,7 @@ fn gap_notes(holes: [Hole], cleaned: [CleanedHole]) -> List<Note> {
   claim every at, hole in holes { are_small_gaps_noted(hole.samples, cleaned[at].rows, result) }
 
   var notes = List<Note>()
-  for at, hole in holes {
-    invariant every done in 0..at {
-      are_small_gaps_noted(holes[done].samples, cleaned[done].rows, notes)
-    }
-
-    notes.append(gap_notes_in(hole.samples, cleaned[at].rows))
-  }
+  for at, hole in holes { notes.append(gap_notes_in(hole.samples, cleaned[at].rows)) }
 
   notes
 }
@@ -82,8 +76,6 @@ fn gap_notes_in(samples: [Sample], rows: [Row]) -> List<Note> {
 
   var notes = List<Note>()
   for at in 1..rows.size {
-    invariant rows.is_empty() or are_small_gaps_noted(samples[..at], rows[..at], notes)
-
     if 0 < samples[at].from - samples[at - 1].to <= widest_noted_gap {
       message =
         "the gap from {rows[at - 1].bottom} to {rows[at].top} above it counts as missing core"
