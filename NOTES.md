@@ -31,9 +31,9 @@ Cleaning:
 - Headings match whatever their case, spaces, underscores, hyphens and parentheses. The hole may
   also be `hole_id`, `hole_name`, `drillhole`, `dhid` or `bhid`, and the depths `depth_from` or
   `from_m`, and `depth_to` or `to_m`. Other columns are ignored.
-- In the grade's heading and in `--grade`, a hyphen is ignored only if it has a letter or digit, of
-  any script, directly on each side. Any other is a minus sign, and has to match. So `au_ppm` finds
-  `Au-ppm`, but not `Au(-) ppm` or `Au - ppm`.
+- But in the grade's heading and in `--grade`, a hyphen is ignored only if it has a letter or digit,
+  of any script, directly on each side. Any other is a minus sign, and has to match. So `au_ppm`
+  finds `Au-ppm`, but not `Au(-) ppm` or `Au - ppm`.
 - For `--hole` and `--grade`, even when that's left as `grade`, a heading that's exactly the name
   wins over looser matches. Two exact matches refuse the table, and so do two loose ones with no
   exact one. A blank heading matches no name, and a blank name no heading.

@@ -149,8 +149,8 @@ Nothing is lost after the cleaning:
 - The report has every cleaned hole, once and in order, under its own name and from its own samples.
 
 The proofs cover the text of each figure, but not the words and layout around it. Which heading a
-column has, the word `including`, lining up the columns, and the rest of what a note says are only
-tested. The rules for a stretch are stated in src/rules.stet, and those for a row in
+column has, the word `including`, lining up the columns, and what a note says beyond a gap's depths
+are only tested. The rules for a stretch are stated in src/rules.stet, and those for a row in
 src/report.stet.
 
 ## What's checked on every run
@@ -165,8 +165,8 @@ one.
 - Which columns are read, and that a table is refused if a column might hide its holes. Unknown,
   blank, repeated and nearly equal headings are tried, with and without minus signs, and compared
   with a plain model.
-- That no two holes' names differ only in case or by invisible characters. Every letter's other cases
-  and every format character are tried, and so are byte-order marks before any lines.
+- That no two holes' names differ only in case or by invisible characters. Every letter's other
+  cases and every format character are tried, and so are byte-order marks before any lines.
 - Which of a core's assays stands, and the notes on the others, for up to four rows in every order.
 - That a gap over 0.1 has no note, and that the notes are in the table's order.
 - Which stretches the old method chooses, and which it keeps under `--max-stretches`. It's compared

@@ -9,6 +9,7 @@ pub data SampleTable { holes: List<Hole>, notes: List<Note> }
 
 pub fn SampleTable.read(text: Str, layout: Layout) -> SampleTable {
   // No note, hole or row that the old module returns is lost, changed or moved to another hole.
+  // The only notes that are added are those on gaps.
   claim if succeeds {
     any OldModule.clean(given, given_layout) returned answer {
       given == text
