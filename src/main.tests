@@ -1,4 +1,5 @@
-// These tests run the real main, and the real Python, on a simulated machine.
+// These tests run the real main, and the real Python, on a simulated machine. So do those in
+// command/, which has a file for each subject.
 import server/scenarios { CommandResult, run_command }
 import ./drawn_table { DrawnTable }
 import ./model { Small, SmallCap, SmallLimits, stretches_at }
@@ -7,7 +8,7 @@ import ./printed
 
 const example: [u8] = embed "../example/assays.csv"
 
-fn run_on(table: [u8], options: Str) -> CommandResult {
+pub fn run_on(table: [u8], options: Str) -> CommandResult {
   var outcome = CommandResult {}
   scenarios.run(main, autostart: false, () => {
     scenarios.write_file("in.csv", table)
@@ -99,217 +100,6 @@ test "each hole of a drawn table is reported from its own rows, with every note"
   }
 }
 
-test "a hole is reported even if its grades are all 0, or it has no assays" with scenarios {
-  nothing = "New method: 0 stretches, score 0.00\nOld method: 0 stretches, score 0.00\n"
-  expect run_on("hole,from,to,grade\nA,0,1,0\nA,1,2,0\nB,0,1,LNR\n", "--cutoff 1")
-    == CommandResult {
-      stdout: "Hole A\n{nothing}\nHole B\n{nothing}",
-      stderr: "best-intervals: line 4: grade 'LNR' isn't an assay, so the row is left out\n",
-    }
-}
-
-test "a row that's lost between two ditto marks has a note" with scenarios {
-  table = """
-    hole,from,to,grade,rock
-    A,0,1,2,granite
-    A,1,2,3,"
-    A,2,3,50,"
-    A,3,4,2,schist
-    """
-  outcome = run_on(table, "--cutoff 1")
-  expect outcome.stderr == "best-intervals: line 3: a quoted cell joins lines 3 to 4 into one row\n"
-  expect outcome.exit_code == 0 and outcome.stdout.starts_with("Hole A\nNew method: 2 stretches,")
-}
-
-test "a table whose holes are under an unknown heading is refused" with scenarios {
-  stderr = "best-intervals: line 1: no column is named hole. Use --hole COLUMN to say which has "
-    + "the holes' names, or --one-hole if the table is one hole\n"
-  expect run_on("Borehole,from,to,grade\nA,0,1,5\nB,1,2,5\n", "--cutoff 1")
-    == CommandResult { exit_code: 1, stderr }
-}
-
-test "--hole names the holes' column, and a usual heading is then an ordinary one" with scenarios {
-  table = """
-    Hole No,dhid,from,to,grade
-    A,7,0,1,5
-    A,7,1,2,0.1
-    B,7,0,1,0.2
-    B,7,1,2,9
-    B,7,2,3,4
-    """
-  stdout = """
-    Hole A
-    New method: 1 stretch, score 4.00
-    Old method: 1 stretch, score 4.00
-
-    From    To  Length  Grade  Waste  Score
-    0.00  1.00    1.00  5.000   0.00   4.00
-
-    The methods agree.
-
-    Hole B
-    New method: 1 stretch, score 11.00
-    Old method: 1 stretch, score 11.00
-
-    From    To  Length  Grade  Waste  Score
-    1.00  3.00    2.00  6.500   0.00  11.00
-
-    The methods agree.
-
-    """
-  expect run_on(table, "--cutoff 1 --hole hole_no") == CommandResult { stdout }
-}
-
-test "a table is refused if no column matches --hole" with scenarios {
-  table = each("hole,from,to,grade\nA,0,1,5\n", "from,to,grade\n0,1,5\n")
-  expect run_on(table, "--cutoff 1 --hole DDH")
-    == CommandResult { exit_code: 1, stderr: "best-intervals: line 1: no column is named DDH\n" }
-}
-
-test "with --one-hole, a table is reported as if it had no other columns" with scenarios {
-  plain = run_on("from,to,grade\n0,1,5\n1,2,5\n", "--cutoff 1")
-  expect plain.stdout.starts_with("New method: 1 stretch,") and plain.stderr.is_empty()
-
-  table = each("sample,from,to,grade\nS1,0,1,5\nS2,1,2,5\n", "from,to,grade\n0,1,5\n1,2,5\n")
-  expect run_on(table, "--cutoff 1 --one-hole") == plain
-}
-
-test "--one-hole doesn't join the holes of a table that has a hole column" with scenarios {
-  stdout = """
-    Hole A
-    New method: 1 stretch, score 4.00
-    Old method: 1 stretch, score 4.00
-
-    From    To  Length  Grade  Waste  Score
-    0.00  1.00    1.00  5.000   0.00   4.00
-
-    The methods agree.
-
-    Hole B
-    New method: 1 stretch, score 4.00
-    Old method: 1 stretch, score 4.00
-
-    From    To  Length  Grade  Waste  Score
-    1.00  2.00    1.00  5.000   0.00   4.00
-
-    The methods agree.
-
-    """
-  expect run_on("hole,from,to,grade\nA,0,1,5\nB,1,2,5\n", "--cutoff 1 --one-hole")
-    == CommandResult { stdout }
-}
-
-test "--hole with --one-hole exits with 2" with scenarios {
-  table = "Borehole,from,to,grade\nA,0,1,5\nB,1,2,5\n"
-  outcome = run_on(table, "--cutoff 1 --hole Borehole --one-hole")
-  expect outcome.exit_code == 2 and outcome.stdout.is_empty()
-  expect outcome.stderr.contains("--hole and --one-hole can't both be given")
-}
-
-test "a heading that's exactly the name wins over looser matches" with scenarios {
-  table = "sample,from,to,Au(+),Au(-),Au\nS1,0,1,40,2,3.5\nS2,1,3,9,1.5,2\n"
-  stdout = """
-    New method: 1 stretch, score 4.50
-    Old method: 1 stretch, score 4.50
-
-    From    To  Length  Grade  Waste  Score
-    0.00  3.00    3.00  2.500   0.00   4.50
-
-    The methods agree.
-
-    """
-  expect run_on(table, "--cutoff 1 --grade Au --one-hole") == CommandResult { stdout }
-}
-
-test "one column can't serve as two" with scenarios {
-  (option, message) = each(
-    ("--grade to", "column 3 ('to') can't be both to and grade"),
-    ("--grade hole", "column 1 ('hole') can't be both hole and grade"),
-    ("--hole from", "column 2 ('from') can't be both hole and from"),
-  )
-  expect run_on("hole,from,to,grade\nA,0,1,0.1\nA,1,2,0.2\n", "--cutoff 1 {option}")
-    == CommandResult { exit_code: 1, stderr: "best-intervals: line 1: {message}\n" }
-}
-
-test "a blank heading matches no name" with scenarios {
-  option = each("--grade", "--hole")
-  (name, message) = each(("_", "no column is named _"), ("", "a blank name matches no column"))
-  expect run_on(",hole,from,to,grade\n7,A,0,1,0.1\n", "--cutoff 1 {option}={name}")
-    == CommandResult { exit_code: 1, stderr: "best-intervals: line 1: {message}\n" }
-}
-
-test "a re-assay replaces a reading that's above the range, in either order" with scenarios {
-  (rows, note) = each(
-    ("A,1,2,>10\nA,1,2,85.2\n", "line 3: repeats line 4"),
-    ("A,1,2,85.2\nA,1,2,>10\n", "line 4: repeats line 3"),
-  )
-  stdout = """
-    Hole A
-    New method: 1 stretch, score 85.20
-    Old method: 1 stretch, score 85.20
-
-    From    To  Length   Grade  Waste  Score
-    0.00  2.00    2.00  43.600   0.00  85.20
-
-    The methods agree.
-
-    """
-  stderr = "best-intervals: {note}, so it's left out: grade '85.2' stands, not '>10'\n"
-  expect run_on("hole,from,to,grade\nA,0,1,2\n{rows}", "--cutoff 1")
-    == CommandResult { stdout, stderr }
-}
-
-test "a > reading gives way to a higher one or any other assay, and a < to none" with scenarios {
-  table = """
-    hole,from,to,grade
-    A,0,1,>10
-    A,0,1,>100
-    A,0,1,>50
-    A,1,2,<0.01
-    A,1,2,7
-    A,2,3,>10
-    A,2,3,NS
-    A,2,3,9.5
-    A,2,3,12
-    """
-  stdout = """
-    Hole A
-    New method: 2 stretches, score 107.50
-    Old method: 2 stretches, score 107.50
-
-    From    To  Length    Grade  Waste  Score
-    0.00  1.00    1.00  100.000   0.00  99.00
-    2.00  3.00    1.00    9.500   0.00   8.50
-
-    The methods agree.
-
-    """
-  stderr = """
-    best-intervals: line 2: repeats line 3, so it's left out: grade '>100' stands, not '>10'
-    best-intervals: line 3: grade '>100' is beyond the assay's range, and counts as 100
-    best-intervals: line 4: repeats line 3, so it's left out: grade '>100' stands, not '>50'
-    best-intervals: line 5: grade '<0.01' is beyond the assay's range, and counts as 0
-    best-intervals: line 6: repeats line 5, so it's left out: grade '<0.01' stands, not '7'
-    best-intervals: line 7: repeats line 9, so it's left out: grade '9.5' stands, not '>10'
-    best-intervals: line 8: grade 'NS' isn't an assay, so the row is left out
-    best-intervals: line 10: repeats line 9, so it's left out: grade '9.5' stands, not '12'
-
-    """
-  expect run_on(table, "--cutoff 1 --max-waste 0") == CommandResult { stdout, stderr }
-}
-
-test "every note is printed, however many there are" with scenarios {
-  count = 300
-  outcome = run_on("from,to,grade\n{",,1\n".repeat(count)}", "--cutoff 1")
-  expect outcome.exit_code == 0 and outcome.stdout == "The table has no samples.\n"
-  expect outcome.stderr
-    == List
-      .filled_by(count, at => {
-        "best-intervals: line {at + 2}: no depths, so it's left out as a control sample\n"
-      })
-      .join("")
-}
-
 test "with no minimum length, the shortest sample is a stretch" with scenarios {
   expect run_on("from,to,grade\n0,1e-9,2\n", "--cutoff 1").stdout
     .starts_with("New method: 1 stretch, score 0.000000001\n")
@@ -331,11 +121,6 @@ test "stretches may touch, and each keeps the waste limits by itself" with scena
   table = "from,to,grade\n0,1,9\n1,2,0\n2,3,0\n3,4,9\n"
   expect run_on(table, "--cutoff 1 --min-length 2 --max-waste-run 1").stdout
     .starts_with("New method: 2 stretches, score 14.00\n")
-}
-
-test "a table with only a header has nothing to report" with scenarios {
-  expect run_on("from,to,grade\n", "--cutoff 1")
-    == CommandResult { stdout: "The table has no samples.\n" }
 }
 
 test "a mistake in any hole exits with 1, and reports no stretches" with scenarios {
@@ -853,78 +638,4 @@ test "a part's grade isn't filled out to the places of a finer cutoff" with scen
     "           0.00  2.00    2.00  5.4382   0.00  10.62654",
     "including  1.00  2.00    1.00  9.876",
   ]
-}
-
-test "a millimeter's gap is noted, and is still missing core" with scenarios {
-  expect run_on(
-    "hole,from,to,grade\nA,0,1,9\nA,1,2,9\nA,2.001,3,9\n",
-    "--cutoff 1 --min-length 2.5",
-  )
-    == CommandResult {
-      stdout: "Hole A\nNew method: 0 stretches, score 0.00\nOld method: 0 stretches, score 0.00\n",
-      stderr: "best-intervals: line 4: the gap from 2 to 2.001 above it counts as missing core\n",
-    }
-}
-
-test "a byte-order mark before a row doesn't split its hole" with scenarios {
-  table = "hole,from,to,grade\nDH1,0,1,9\n\u{feff}DH1,1,2,9\n\u{feff}\"DH1\",2,3,6\n"
-  stdout = """
-    Hole DH1
-    New method: 1 stretch, score 21.00
-    Old method: 1 stretch, score 21.00
-
-    From    To  Length  Grade  Waste  Score
-    0.00  3.00    3.00  8.000   0.00  21.00
-
-    The methods agree.
-
-    """
-  expect run_on(table, "--cutoff 1 --min-length 3") == CommandResult { stdout }
-}
-
-test "a table is refused if two holes differ only in case or invisibly" with scenarios {
-  (name, shown) = each(("dh1", "dh1"), ("DH\u{200b}1", `DH\u200b1`))
-  stderr = "best-intervals: line 3: hole '{shown}' differs from 'DH1' on line 2 only in case or by "
-    + "invisible characters\n"
-  expect run_on("hole,from,to,grade\nDH1,0,1,9\n{name},1,2,9\nDH1,2,3,9\n", "--cutoff 1")
-    == CommandResult { exit_code: 1, stderr }
-}
-
-test "--grade Au doesn't read the fine fraction, Au(-)" with scenarios {
-  expect run_on("hole,from,to,Au (g/t),Au(-),Au(+)\nA,0,1,8,2,300\n", "--cutoff 1 --grade Au")
-    == CommandResult { exit_code: 1, stderr: "best-intervals: line 1: no column is named Au\n" }
-}
-
-test "--grade ignores a hyphen that joins two words, but not a minus sign" with scenarios {
-  table = "hole,from,to,Au(-) ppm,Au(+) ppm,Au-ppm\nA,0,1,2,300,8\n"
-  stdout = """
-    Hole A
-    New method: 1 stretch, score 7.00
-    Old method: 1 stretch, score 7.00
-
-    From    To  Length  Grade  Waste  Score
-    0.00  1.00    1.00  8.000   0.00   7.00
-
-    The methods agree.
-
-    """
-  expect run_on(table, "--cutoff 1 --grade au_ppm") == CommandResult { stdout }
-}
-
-test "a repeat's note gives both grades, and says which stands" with scenarios {
-  table = "hole,from,to,grade,type\nA,0,1,8.5,STANDARD\nA,0,1,0.02,CORE\n"
-  stdout = """
-    Hole A
-    New method: 1 stretch, score 7.50
-    Old method: 1 stretch, score 7.50
-
-    From    To  Length  Grade  Waste  Score
-    0.00  1.00    1.00  8.500   0.00   7.50
-
-    The methods agree.
-
-    """
-  stderr = "best-intervals: line 3: repeats line 2, so it's left out: "
-    + "grade '8.5' stands, not '0.02'\n"
-  expect run_on(table, "--cutoff 1") == CommandResult { stdout, stderr }
 }
