@@ -26,3 +26,16 @@ test "an old selection that breaks the limits exits with 3" with scenarios {
   stderr = "best-intervals: the old module's selection breaks the limits\n"
   expect run_on("from,to,grade\n0,1,0\n", "--cutoff 1") == CommandResult { exit_code: 3, stderr }
 }
+
+test "an overlap with a row that has no assay exits with 1" with scenarios {
+  table = "hole,from,to,grade\nA,0,1,5\nB,0,2,5\nB,1,3,NS\n"
+  stderr = "best-intervals: line 4: this sample overlaps the one on line 3\n"
+  expect run_on(table, "--cutoff 1") == CommandResult { exit_code: 1, stderr }
+}
+
+test "floating-point noise in a depth exits with 1" with scenarios {
+  table = "hole,from,to,grade\nA,0,1.2000000000000002,5\n"
+  stderr = "best-intervals: line 2: 1.2000000000000002 is over a billion, or has more than "
+    + "9 decimal places\n"
+  expect run_on(table, "--cutoff 1") == CommandResult { exit_code: 1, stderr }
+}

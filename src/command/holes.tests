@@ -39,3 +39,38 @@ test "a table is refused if two holes differ only in case or invisibly" with sce
   expect run_on("hole,from,to,grade\nDH1,0,1,9\n{name},1,2,9\nDH1,2,3,9\n", "--cutoff 1")
     == CommandResult { exit_code: 1, stderr }
 }
+
+test "a table with a hole column and no rows has nothing to report" with scenarios {
+  table = "hole,from,to,grade\n"
+  stdout = "The table has no samples.\n"
+  expect run_on(table, "--cutoff 1") == CommandResult { stdout }
+}
+
+test "an untidy export's holes are reported in the order that they first appear" with scenarios {
+  table = "BHID,Depth From,Depth To,Au (ppm),rock\r\nDD2,2,3,4,schist\r\n"
+    + "STD-1,,,8.5,\r\nDD1,0,1,LNR,\r\n\r\nDD2,0,1,3,granite\r\nDD2,1,2,-99,\r\nDD2,3,4,<0.01,schist\r\n"
+  stdout = """
+    Hole DD2
+    New method: 1 stretch, score 2.00
+    Old method: 1 stretch, score 2.00
+
+    From    To  Length  Grade  Waste  Score
+    2.00  4.00    2.00  2.000   1.00   2.00
+
+    The methods agree.
+
+    Hole DD1
+    New method: 0 stretches, score 0.00
+    Old method: 0 stretches, score 0.00
+
+    """
+  stderr = """
+    best-intervals: line 3: no depths, so it's left out as a control sample
+    best-intervals: line 4: grade 'LNR' isn't an assay, so the row is left out
+    best-intervals: line 7: grade '-99' isn't an assay, so the row is left out
+    best-intervals: line 8: grade '<0.01' is beyond the assay's range, and counts as 0
+
+    """
+  expect run_on(table, "--cutoff 1 --grade au_ppm --min-length 2")
+    == CommandResult { stdout, stderr }
+}

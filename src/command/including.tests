@@ -116,3 +116,22 @@ test "a part's grade never reads as below --including" with scenarios {
     """
   expect run_on(table, "--cutoff 1 --including 5.125") == CommandResult { stdout }
 }
+
+test "a part keeps its own places, between stretches that a small gap keeps apart" with scenarios {
+  table = "hole,from,to,grade\nA,0,1,1\nA,1,2,9.87654\nA,2.1,3,0.125\n"
+  stdout = """
+    Hole A
+    New method: 2 stretches, score 10.62654
+    Old method: 2 stretches, score 10.62654
+
+               From    To  Length   Grade  Waste     Score
+               0.00  2.00    2.00  5.4382   0.00  10.62654
+    including  1.00  2.00    1.00  9.876
+               2.10  3.00    0.90  0.1250   0.00   0.00000
+
+    The methods agree.
+
+    """
+  stderr = "best-intervals: line 4: the gap from 2 to 2.1 above it counts as missing core\n"
+  expect run_on(table, "--cutoff 0.125 --including 5") == CommandResult { stdout, stderr }
+}

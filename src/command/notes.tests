@@ -37,3 +37,27 @@ test "a millimeter's gap is noted, and is still missing core" with scenarios {
       stderr: "best-intervals: line 4: the gap from 2 to 2.001 above it counts as missing core\n",
     }
 }
+
+test "rows that ditto marks join are noted, and the last --cutoff wins" with scenarios {
+  table = """
+    hole,from,to,grade,rock
+    A,0,1,2,granite
+    A,1,2,3,"
+    A,2,3,50,"
+    A,3,4,2,schist
+    """
+  stdout = """
+    Hole A
+    New method: 2 stretches, score 4.00
+    Old method: 2 stretches, score 4.00
+
+    From    To  Length  Grade  Waste  Score
+    0.00  2.00    2.00  2.500   0.00   3.00
+    3.00  4.00    1.00  2.000   0.00   1.00
+
+    The methods agree.
+
+    """
+  stderr = "best-intervals: line 3: a quoted cell joins lines 3 to 4 into one row\n"
+  expect run_on(table, "--cutoff 5 --cutoff 1") == CommandResult { stdout, stderr }
+}
