@@ -150,12 +150,24 @@ pub Figure is Shown {
   }
 }
 
-// Writes figures of one kind with the same number of places, so that their points line up.
-pub fn column(figures: [Figure]) -> List<Text> {
-  proved require every figure in figures { figure.scale == figures[0].scale }
-  claim result.size == figures.size
-  claim every at, figure in figures { number_in(result[at].bytes, figure.scale) == figure.units }
+pub spec fn have_one_scale(figures: [Figure?]) -> Bool {
+  every one in figures {
+    every other in figures { one is none or other is none or one?.scale == other?.scale }
+  }
+}
 
-  shown = figures.map(figure => figure.places_needed()).max() else return []
-  figures.map(figure => figure.to_places(shown))
+// Writes figures of one kind with as many places as the finest needs, and none as a blank.
+pub fn with_same_places(figures: [Figure?]) -> List<Text> {
+  proved require have_one_scale(figures)
+  claim result.size == figures.size
+  claim every at, given in figures {
+    match given {
+      some(figure) => number_in(result[at].bytes, figure.scale) == figure.units
+      none => result[at].is_empty()
+    }
+  }
+
+  needed = figures.map(given => if given is some(figure) { figure.places_needed() } else { 0 })
+  shown = needed.max() else return []
+  figures.map(given => if given is some(figure) { figure.to_places(shown) } else { "" })
 }

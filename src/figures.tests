@@ -14,12 +14,14 @@ test "depths and scores are written in full" {
 }
 
 test "a column has the places that its finest figure needs" {
-  expect column([Figure.of_measure(one), Figure.of_measure(1_524_000_000)]) == ["1.000", "1.524"]
+  expect with_same_places([Figure.of_measure(one), none, Figure.of_measure(1_524_000_000)])
+    == ["1.000", "", "1.524"]
 }
 
 test "a score below zero has a minus sign, however small it is" {
   scores: List<Metal> = [-1_000_000_000_000_000_000, -125_000_000_000_000_000, 0]
-  expect column(scores.map(Figure.of_score)) == ["-1.000", "-0.125", "0.000"]
+  expect with_same_places(scores.map(score => some(Figure.of_score(score))))
+    == ["-1.000", "-0.125", "0.000"]
   expect Figure.of_score(-1).text() == "-0.000000000000000001"
 }
 

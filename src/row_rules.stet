@@ -1,57 +1,42 @@
-// What each row of the report's tables has to say. This is for claims, and is never run.
+// What each row of the report's tables has to say. The spec functions are only for claims.
+import ./columns { Column }
 import ./differences { Difference }
 import ./figures { GradePlaces, number_in }
 import ./profile { Profile }
 import ./rules { Stretch }
 import ./samples { Measure, Sample }
 
-// Whether these cells, from From to Score, say what a reader would work out from the samples.
-pub spec fn is_row_of(
-  cells: [Text],
-  samples: [Sample],
-  cutoff: Measure,
-  stretch: Stretch,
+// What a row is about: a stretch, or a part of one. A part has a profile of its own, whose cutoff
+// is the grade that it was selected for.
+pub data Entry { profile: read Profile, span: Stretch, is_part: Bool }
+
+// Whether this row of the last six columns says what a reader would work out from the samples.
+pub spec fn Entry.is_shown_in(
+  self,
+  columns: [Column],
+  row: Int,
   grade_places: GradePlaces?,
 ) -> Bool {
-  if cells.size != 6 or not begins_row_of(cells, samples, cutoff, stretch, grade_places) {
-    return false
-  }
+  (samples, cutoff) = (@profile.samples, @profile.limits.cutoff)
+  [.., from, to, length, grade, waste, score] = columns else return false
+  if not has_row(columns, row) or @span.end > samples.size { return false }
 
-  core = samples[stretch.start..stretch.end]
-  number_in(cells[4].bytes, 9) == rules.waste_of(core, cutoff)
-    and number_in(cells[5].bytes, 18) == rules.metal_of(core) - cutoff.units * rules.length_of(core)
+  core = samples[@span.start..@span.end]
+  (true_length, metal) = (rules.length_of(core), rules.metal_of(core))
+  number_in(from.cells[row].bytes, 9) == samples[@span.start].from.units
+    and number_in(to.cells[row].bytes, 9) == samples[@span.end - 1].to.units
+    and number_in(length.cells[row].bytes, 9) == true_length
+    and is_grade_of(grade.cells[row].bytes, metal, true_length, cutoff, grade_places)
+    and if @is_part {
+      waste.cells[row].is_empty() and score.cells[row].is_empty()
+    } else {
+      number_in(waste.cells[row].bytes, 9) == rules.waste_of(core, cutoff)
+        and number_in(score.cells[row].bytes, 18) == metal - cutoff.units * true_length
+    }
 }
 
-// A part's cutoff is the grade that it was selected for.
-pub spec fn is_part_row_of(
-  cells: [Text],
-  samples: [Sample],
-  cutoff: Measure,
-  part: Stretch,
-  grade_places: GradePlaces?,
-) -> Bool {
-  cells.size == 4 and begins_row_of(cells, samples, cutoff, part, grade_places)
-}
-
-spec fn begins_row_of(
-  cells: [Text],
-  samples: [Sample],
-  cutoff: Measure,
-  stretch: Stretch,
-  grade_places: GradePlaces?,
-) -> Bool {
-  if cells.size < 4 or stretch.end > samples.size { return false }
-  core = samples[stretch.start..stretch.end]
-  number_in(cells[0].bytes, 9) == samples[stretch.start].from.units
-    and number_in(cells[1].bytes, 9) == samples[stretch.end - 1].to.units
-    and number_in(cells[2].bytes, 9) == rules.length_of(core)
-    and is_grade_of(
-      cells[3].bytes,
-      rules.metal_of(core),
-      rules.length_of(core),
-      cutoff,
-      grade_places,
-    )
+spec fn has_row(columns: [Column], row: Int) -> Bool {
+  every column in columns { 0 <= row < column.cells.size }
 }
 
 // It's never below the cutoff or above the true grade. It's within 0.001 of the true grade, or
@@ -73,17 +58,25 @@ spec fn is_grade_of(
     }
 }
 
-// A difference's depths and gain are on its first row.
-pub spec fn is_label_of(cells: [Text], profile: Profile, difference: Difference, row: Int) -> Bool {
-  cells.size == 3
-    and cells[2] == (if row < difference.best.size { "new" } else { "old" })
-    and if row == 0 {
-      are_depths_of(cells[0], profile.samples, difference.span)
-        and number_in(cells[1].bytes, 18) == gain_of(profile, difference)
+// Whether this row of the first three columns is right for a difference's stretch of this rank. The
+// new method's come first, and the difference's depths and gain are on its first row.
+pub spec fn is_labeled(
+  columns: [Column],
+  row: Int,
+  profile: Profile,
+  difference: Difference,
+  rank: Int,
+) -> Bool {
+  [depths, gain, method, ..] = columns else return false
+  has_row(columns, row)
+    and method.cells[row] == (if rank < difference.best.size { "new" } else { "old" })
+    and if rank == 0 {
+      are_depths_of(depths.cells[row], profile.samples, difference.span)
+        and number_in(gain.cells[row].bytes, 18) == gain_of(profile, difference)
     }
 }
 
-spec fn are_depths_of(cell: Text, samples: [Sample], span: Stretch) -> Bool {
+pub spec fn are_depths_of(cell: Text, samples: [Sample], span: Stretch) -> Bool {
   span.end <= samples.size and any from: Text, to: Text {
     cell == "{from} to {to}"
       and number_in(from.bytes, 9) == samples[span.start].from.units

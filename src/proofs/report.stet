@@ -1,29 +1,39 @@
 part of report
 
-spec fn Entry.is_among(self, profile: Profile, stretches: [Stretch]) -> Bool {
-  is_allowed(@profile.samples, @profile.limits, @span)
-    and @at < stretches.size
-    and (@is_part or (@profile == profile and @span == stretches[@at]))
+spec fn can_measure(entries: [Entry]) -> Bool {
+  every entry in entries {
+    is_allowed(entry.profile.samples, entry.profile.limits, entry.span)
+  }
 }
 
-// Whether the entries have the stretch at position `at` on this row, and its parts below it.
-spec fn lists_stretch(entries: [Entry], row: Int, at: Int, parts: [Parts]) -> Bool {
+// Whether the entries have the stretch at position `at` on its row, and its parts below it.
+spec fn lists_stretch(
+  entries: [Entry],
+  profile: Profile,
+  stretch: Stretch,
+  parts: [Parts],
+  at: Size,
+) -> Bool {
+  row = rows_above(parts, at)
   0 <= row < entries.size
-    and entries[row].at == at
-    and not entries[row].is_part
+    and entries[row] == Entry { profile, span: stretch, is_part: false }
     and if parts.get(at) is some(own) {
       row + own.shown().size < entries.size and every rank, part in own.shown() {
-        entry = entries[row + 1 + rank]
-        entry.is_part and entry.profile == own.profile and entry.span == part
+        entries[row + 1 + rank] == Entry { profile: own.profile, span: part, is_part: true }
       }
     }
 }
 
-spec fn Entry.is_shown_by(self, cells: [Text], grade_places: GradePlaces?) -> Bool {
-  (samples, cutoff) = (@profile.samples, @profile.limits.cutoff)
-  if @is_part {
-    is_part_row_of(cells, samples, cutoff, @span, grade_places)
-  } else {
-    is_row_of(cells, samples, cutoff, @span, grade_places)
+spec fn Choice.is_among(self, found: [Difference]) -> Bool {
+  found.has(@difference) and @rank < @difference.best.size + @difference.greedy.size
+}
+
+// Whether the choices have each stretch of the difference at position `at` on its row.
+spec fn lists_difference(choices: [Choice], found: [Difference], at: Size) -> Bool {
+  require at < found.size
+
+  every rank in 0..found[at].best.size + found[at].greedy.size {
+    row = rows_for(found[..at]) + rank
+    0 <= row < choices.size and choices[row] == Choice { difference: found[at], rank }
   }
 }
