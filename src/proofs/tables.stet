@@ -1,4 +1,4 @@
-part of report
+part of tables
 
 spec fn can_measure(entries: [Entry]) -> Bool {
   every entry in entries {
