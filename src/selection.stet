@@ -4,8 +4,8 @@
 // with a stretch that's added to the best plan down to the stretch's start. The starts that the
 // limits allow form a window that slides down the hole, so the whole takes linear time.
 //
-// Under a cap, that's done once for each stretch that's allowed. Each pass adds its stretches to
-// the plans of the pass before, so it finds the best plans with up to one stretch more.
+// That takes one pass. Under a cap, there's also one for each stretch that's allowed, which adds
+// its stretches to the plans of the pass before, and so finds the best with up to one stretch more.
 part proofs/selection
 
 import ./profile { Profile }
@@ -28,8 +28,7 @@ data Plan { merit: Merit, last_start: Size? }
 
 const empty_plan = Plan { merit: Merit { score: 0, length: 0, minus_count: 0 }, last_start: none }
 
-// All that's kept of one pass under a cap. A hundred passes' whole plans would take too much
-// memory.
+// All that's kept of one pass. A hundred passes' whole plans would take too much memory.
 type Pass { last_starts: List<Size?>, plans: ProofOnly<List<Plan>> }
   claim @last_starts.size == @plans.size
   claim every end, plan in @plans { @last_starts[end] == plan.last_start }
@@ -73,7 +72,7 @@ pub fn best_uncapped(profile: Profile) -> List<Stretch> {
     no_selection_beats_plan(samples, limits, plans, other, samples.size)
   }
 
-  trace_back(profile, plans)
+  trace_back(profile, [Pass(plans)])
 }
 
 fn best_capped(profile: Profile, cap: StretchCount) -> List<Stretch> {
@@ -106,7 +105,7 @@ fn best_capped(profile: Profile, cap: StretchCount) -> List<Stretch> {
     no_selection_beats_pass(samples, limits, passes, other, cap, samples.size)
   }
 
-  trace_passes(profile, passes)
+  trace_back(profile, passes)
 }
 
 fn Pass.new(plans: List<Plan>) -> Pass {
@@ -175,60 +174,34 @@ fn merit_as_start(profile: Profile, above: Merit, start: Size) -> Merit {
   }
 }
 
-fn trace_back(profile: Profile, plans: [Plan]) -> List<Stretch> {
+// Reads off the last pass's plan for the whole hole, from the bottom up.
+fn trace_back(profile: Profile, passes: [Pass]) -> List<Stretch> {
   spec samples = profile.samples
   spec limits = profile.limits
-  proved require plans.size == samples.size + 1 and are_best_plans(samples, limits, plans, plans)
-  claim is_uncapped_selection(samples, limits, result)
-  claim selection_score(samples, limits.cutoff, result) == plans[samples.size].merit.score
-
-  var stretches = List<Stretch>(), end = profile.samples.size
-  while end > 0 {
-    invariant every stretch in stretches {
-      is_allowed(samples, limits, stretch) and stretch.start >= end
-    }
-
-    invariant every at in 1..stretches.size { stretches[at].end <= stretches[at - 1].start }
-    invariant plans[end].merit.score + selection_score(samples, limits.cutoff, stretches)
-      == plans[samples.size].merit.score
-
-    if plans[end].last_start is some(start) {
-      stretches.push(Stretch { start, end })
-      end = start
-    } else {
-      end -= 1
-    }
-  }
-
-  stretches.reverse()
-  stretches
-}
-
-// Like trace_back, but what's above each stretch is in the pass before.
-fn trace_passes(profile: Profile, passes: [Pass]) -> List<Stretch> {
-  spec samples = profile.samples
-  spec limits = profile.limits
-  proved require are_passes(samples, limits, passes)
+  proved require can_trace(samples, limits, passes)
   spec best_score = passes[passes.size - 1].plans[samples.size].merit.score
-  claim is_uncapped_selection(samples, limits, result) and result.size < passes.size
+  claim is_uncapped_selection(samples, limits, result)
   claim selection_score(samples, limits.cutoff, result) == best_score
+  claim if passes[0].is_empty() { result.size < passes.size }
 
-  var stretches = List<Stretch>(), end = profile.samples.size, count = passes.size - 1
-  while end > 0 and count > 0 {
-    // Each stretch uses up a pass, which is what keeps the cap.
-    invariant 0 <= end <= samples.size and count >= 0 and stretches.size + count == passes.size - 1
+  var stretches = List<Stretch>(), end = profile.samples.size, pass = passes.size - 1
+  while end > 0 {
+    invariant 0 <= end <= samples.size and 0 <= pass < passes.size
     invariant every stretch in stretches {
       is_allowed(samples, limits, stretch) and stretch.start >= end
     }
 
-    invariant passes[count].plans[end].merit.score
+    invariant passes[pass].plans[end].merit.score
         + selection_score(samples, limits.cutoff, stretches)
       == best_score
 
-    if passes[count].last_starts[end] is some(start) {
+    // Each stretch uses up a pass, which is what keeps the cap.
+    invariant if passes[0].is_empty() { stretches.size + pass == passes.size - 1 }
+
+    if passes[pass].last_starts[end] is some(start) {
       stretches.push(Stretch { start, end })
       end = start
-      count -= 1
+      pass = base_of(pass)
     } else {
       end -= 1
     }
@@ -237,3 +210,6 @@ fn trace_passes(profile: Profile, passes: [Pass]) -> List<Stretch> {
   stretches.reverse()
   stretches
 }
+
+// The pass whose plans this one adds its stretches to. The first adds any that it has to its own.
+fn base_of(pass: Size) -> Size { max(pass - 1, 0) }

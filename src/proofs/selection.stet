@@ -1,5 +1,26 @@
 part of selection
 
+// Whether the plan scores just what its last step gives.
+spec fn is_reached(
+  samples: [Sample],
+  limits: Limits,
+  bases: [Plan],
+  plans: [Plan],
+  end: Size,
+  plan: Plan,
+) -> Bool {
+  require end <= plans.size and end <= bases.size
+
+  score = plan.merit.score
+  match plan.last_start {
+    none => score == if end == 0 { 0 } else { plans[end - 1].merit.score }
+    some(start) => start < end
+      and is_allowed(samples, limits, Stretch { start, end })
+      and score
+        == bases[start].merit.score + stretch_score(samples, limits.cutoff, Stretch { start, end })
+  }
+}
+
 // The recurrence: whether `plan` is the best down to `end`, given the plans above it, and the bases
 // that a stretch can be added to.
 spec fn is_best_plan(
@@ -13,15 +34,7 @@ spec fn is_best_plan(
   require end <= plans.size and end <= bases.size
 
   score = plan.merit.score
-  is_reached = match plan.last_start {
-    none => score == if end == 0 { 0 } else { plans[end - 1].merit.score }
-    some(start) => start < end
-      and is_allowed(samples, limits, Stretch { start, end })
-      and score
-        == bases[start].merit.score + stretch_score(samples, limits.cutoff, Stretch { start, end })
-  }
-
-  is_reached and score >= 0 and every start in 0..end {
+  is_reached(samples, limits, bases, plans, end, plan) and score >= 0 and every start in 0..end {
     score >= plans[start].merit.score
       and if is_allowed(samples, limits, Stretch { start, end }) {
         score
@@ -58,11 +71,26 @@ spec fn are_earned(samples: [Sample], limits: Limits, plans: [Plan]) -> Bool {
     and every end in 0..plans.size { is_earned(samples, limits, plans, end) }
 }
 
-// The first pass has no stretches, and each of the others builds on the one before.
+spec fn Pass.is_empty(self) -> Bool {
+  every plan in @plans { plan.merit.score == 0 and plan.last_start is none }
+}
+
+spec fn can_trace(samples: [Sample], limits: Limits, passes: [Pass]) -> Bool {
+  passes.size > 0
+    and passes.size <= 1 << 56
+    and (every pass in passes { pass.plans.size == samples.size + 1 })
+    and every at, pass in passes {
+      every end, plan in pass.plans {
+        is_reached(samples, limits, passes[base_of(at)].plans, pass.plans, end, plan)
+      }
+    }
+}
+
+// Under a cap, the first pass has no stretches, and each of the others builds on the one before.
 spec fn are_passes(samples: [Sample], limits: Limits, passes: [Pass]) -> Bool {
   passes.size > 0
     and (every pass in passes { pass.plans.size == samples.size + 1 })
-    and (every plan in passes[0].plans { plan.merit.score == 0 })
+    and passes[0].is_empty()
     and every count in 1..passes.size {
       are_best_plans(samples, limits, passes[count - 1].plans, passes[count].plans)
     }
