@@ -7,7 +7,7 @@ import ./rules {
   Limits, Stretch, is_best_uncapped, is_selection, is_unbeaten, is_within_cap, selection_score,
 }
 import ./samples { Measure, Sample, Samples }
-import ./selection
+import ./selection { Best }
 
 pub type Comparison {
   pub readonly profile: Profile,
@@ -62,8 +62,7 @@ pub fn Comparison.new(samples: Samples, limits: Limits, including: Measure? = no
   greedy = OldModule.grow(samples, limits)
   profile = Profile(samples, limits)
   if not profile.allows_all(greedy) { fail GreedyBrokeLimits {} }
-  best = selection.best_stretches(profile)
-  uncapped = if limits.max_stretches is none { best } else { selection.best_uncapped(profile) }
+  Best { stretches: best, uncapped } = selection.best_stretches(profile)
   parts = match including {
     some(grade) => best.map(stretch => Parts(samples[stretch.start..stretch.end], limits, grade))
     none => []

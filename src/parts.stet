@@ -19,7 +19,7 @@ pub fn Parts.new(take core: Samples, limits: Limits, grade: Measure) -> Parts {
   claim result.are_of(old core, limits, grade)
 
   profile = Profile(core, Limits { ..limits, cutoff: grade, min_length: 0 })
-  best = selection.best_stretches(profile)
+  best = selection.best_stretches(profile).stretches
   Parts { profile, best }
 }
 

@@ -10,8 +10,8 @@ part proofs/selection
 
 import ./profile { Profile }
 import ./rules {
-  Limits, Metal, Stretch, StretchCount, is_allowed, is_selection, is_uncapped_selection,
-  selection_score, stretch_score,
+  Limits, Metal, Stretch, StretchCount, is_allowed, is_best_uncapped, is_selection, is_unbeaten,
+  is_uncapped_selection, is_within_cap, selection_score, stretch_score,
 }
 import ./samples { Sample }
 import ./window { Window }
@@ -33,35 +33,30 @@ type Pass { last_starts: List<Size?>, plans: ProofOnly<List<Plan>> }
   claim @last_starts.size == @plans.size
   claim every end, plan in @plans { @last_starts[end] == plan.last_start }
 
-// Returns the best selection, in depth order.
-pub fn best_stretches(profile: Profile) -> List<Stretch> {
+// The best selection, and what it would be with no cap on the number of stretches. Each is in depth
+// order.
+pub data Best { stretches: List<Stretch>, uncapped: List<Stretch> }
+
+pub fn best_stretches(profile: Profile) -> Best {
   spec samples = profile.samples
   spec limits = profile.limits
-  claim is_selection(samples, limits, result)
-  claim every other: List<Stretch> {
-    if is_selection(samples, limits, other) {
-      selection_score(samples, limits.cutoff, other)
-        <= selection_score(samples, limits.cutoff, result)
-    }
-  }
-
-  claim if rules.is_within_cap(best_uncapped(profile).size, limits) {
-    result == best_uncapped(profile)
-  }
+  claim is_selection(samples, limits, result.stretches)
+  claim is_unbeaten(samples, limits, result.stretches)
+  claim is_best_uncapped(samples, limits, result.uncapped)
+  claim if is_within_cap(result.uncapped.size, limits) { result.stretches == result.uncapped }
 
   uncapped = best_uncapped(profile)
   if profile.limits.max_stretches is some(cap) and uncapped.size > cap {
-    return best_capped(profile, cap)
+    return Best { stretches: best_capped(profile, cap), uncapped }
   }
 
-  uncapped
+  Best { stretches: uncapped, uncapped }
 }
 
-// Returns what the best selection would be with no cap on the number of stretches.
-pub fn best_uncapped(profile: Profile) -> List<Stretch> {
+fn best_uncapped(profile: Profile) -> List<Stretch> {
   spec samples = profile.samples
   spec limits = profile.limits
-  claim rules.is_best_uncapped(samples, limits, result)
+  claim is_best_uncapped(samples, limits, result)
 
   plans = best_plans(profile, fewer: none)
   prove every other: List<Stretch> {
@@ -78,13 +73,8 @@ pub fn best_uncapped(profile: Profile) -> List<Stretch> {
 fn best_capped(profile: Profile, cap: StretchCount) -> List<Stretch> {
   spec samples = profile.samples
   spec limits = profile.limits
-  claim is_uncapped_selection(samples, limits, result) and result.size <= cap
-  claim every other: List<Stretch> {
-    if is_uncapped_selection(samples, limits, other) and other.size <= cap {
-      selection_score(samples, limits.cutoff, other)
-        <= selection_score(samples, limits.cutoff, result)
-    }
-  }
+  proved require limits.max_stretches == cap
+  claim is_selection(samples, limits, result) and is_unbeaten(samples, limits, result)
 
   var plans = List.filled(profile.samples.size + 1, empty_plan)
   var passes: List<Pass> = [Pass(plans)]

@@ -3,7 +3,7 @@ import ./rules { Limits }
 import ./samples { Sample }
 
 fn best(grades: Str, limits: Limits) -> List<Stretch> {
-  best_stretches(Profile(hole_with(grades), limits))
+  best_stretches(Profile(hole_with(grades), limits)).stretches
 }
 
 test "a hole with no ore has no stretches" {
@@ -35,7 +35,7 @@ test "the largest numbers don't overflow" {
     Sample { from: 500_000_000, to: 1_000_000_000, grade: 1_000_000_000 },
   ]
   profile = Profile(samples, Limits { cutoff: each(0, 1_000_000_000) })
-  expect best_stretches(profile) == stretches_at([(0, 2)])
+  expect best_stretches(profile).stretches == stretches_at([(0, 2)])
 }
 
 test "a cap joins pieces across waste, or leaves ore out" {
@@ -68,13 +68,14 @@ test "the largest cap keeps the hundred best stretches" {
 
 test "the selection is the best of all" (pieces: List<Piece>, small: SmallLimits) {
   (samples, limits) = (hole_of(pieces.first_items(9)), small.limits(cap: each(none, 1, 2, 3)))
-  expect best_stretches(Profile(samples, limits)) == model.best_by_search(samples, limits)
+  expect best_stretches(Profile(samples, limits)).stretches == model.best_by_search(samples, limits)
 }
 
 test "ties are broken as NOTES.md says, in every hole of five samples" {
   limits = Limits { ..each(model.tight_limits), max_stretches: each(none, 1, 2) }
   for samples in model.holes_of_five() {
-    expect best_stretches(Profile(samples, limits)) == model.best_by_search(samples, limits)
+    expect best_stretches(Profile(samples, limits)).stretches
+      == model.best_by_search(samples, limits)
   }
 }
 
@@ -84,7 +85,7 @@ test "a hole that's within the cap keeps its very stretches" (
   cap: SmallCap,
 ) {
   samples = hole_of(pieces)
-  uncapped = best_stretches(Profile(samples, small.limits()))
-  capped = best_stretches(Profile(samples, small.limits(cap)))
+  uncapped = best_stretches(Profile(samples, small.limits())).stretches
+  capped = best_stretches(Profile(samples, small.limits(cap))).stretches
   expect capped.size <= cap and (uncapped.size > cap or capped == uncapped)
 }
