@@ -14,29 +14,27 @@ pub fn SampleTable.read(text: Str, layout: Layout) -> SampleTable {
     any OldModule.clean(given, given_layout) returned answer {
       given == text
         and given_layout == layout
-        and (any gap_notes(_, _) returned gaps {
+        and are_holes_of(result.holes, answer.holes, result.notes)
+        and any read_holes(_) returned (_, gaps) {
           is_permutation(result.notes, answer.notes + gaps)
-        })
-        and result.holes.size == answer.holes.size
-        and every at, hole in answer.holes {
-          result.holes[at].name == hole.name and are_read_from(result.holes[at].samples, hole.rows)
         }
     }
   }
 
-  claim if succeeds {
-    any OldModule.clean(_, _) returned answer {
-      every at, hole in result.holes {
-        are_small_gaps_noted(hole.samples, answer.holes[at].rows, result.notes)
-      }
-    }
-  }
-
   cleaned = OldModule.clean(text, layout)
-  holes = cleaned.holes.map(hole => Hole { name: hole.name, samples: read_samples(hole.rows) })
-  var notes = cleaned.notes + gap_notes(holes, cleaned.holes)
+  (holes, gaps) = read_holes(cleaned.holes)
+  var notes = cleaned.notes + gaps
   notes.sort_by_int(note => note.line)
   SampleTable { holes, notes }
+}
+
+// Whether they're just the cleaned holes, and the notes have all of their small gaps.
+spec fn are_holes_of(holes: [Hole], cleaned: [CleanedHole], notes: [Note]) -> Bool {
+  holes.size == cleaned.size and every at, hole in holes {
+    hole.name == cleaned[at].name
+      and are_read_from(hole.samples, cleaned[at].rows)
+      and are_small_gaps_noted(hole.samples, cleaned[at].rows, notes)
+  }
 }
 
 spec fn are_read_from(samples: [Sample], rows: [Row]) -> Bool {
@@ -47,10 +45,11 @@ spec fn are_read_from(samples: [Sample], rows: [Row]) -> Bool {
   }
 }
 
-// Each gap of 0.1 or less has a note on the deeper sample's line, which gives both depths.
+// Each gap of 0.1 or less has a note on the deeper sample's line, which gives both depths. The
+// 0.1 is written out again, so that a change to widest_noted_gap can't change this too.
 spec fn are_small_gaps_noted(samples: [Sample], rows: [Row], notes: [Note]) -> Bool {
   samples.size == rows.size and every at in 1..rows.size {
-    if 0 < samples[at].from.units - samples[at - 1].to.units <= pow10(8) {
+    if 0 < samples[at].from - samples[at - 1].to <= 0.1 {
       any note in notes {
         note.line == rows[at].line
           and note.message.starts_with("the gap from {rows[at - 1].bottom} to {rows[at].top} ")
@@ -59,38 +58,62 @@ spec fn are_small_gaps_noted(samples: [Sample], rows: [Row], notes: [Note]) -> B
   }
 }
 
-// A small gap is likely to be a typing slip, and no stretch can cross it.
-fn gap_notes(holes: [Hole], cleaned: [CleanedHole]) -> List<Note> {
-  proved require holes.size == cleaned.size
-  proved require every at, hole in holes { hole.samples.size == cleaned[at].rows.size }
-  claim every at, hole in holes { are_small_gaps_noted(hole.samples, cleaned[at].rows, result) }
-
-  var notes = List<Note>()
-  for at, hole in holes { notes.append(gap_notes_in(hole.samples, cleaned[at].rows)) }
-
-  notes
+spec fn are_on_gaps(notes: [Note]) -> Bool {
+  every note in notes { note.message.starts_with("the gap from ") }
 }
 
-fn gap_notes_in(samples: [Sample], rows: [Row]) -> List<Note> {
-  proved require samples.size == rows.size
-  claim are_small_gaps_noted(samples, rows, result)
-
-  var notes = List<Note>()
-  for at in 1..rows.size {
-    if 0 < samples[at].from - samples[at - 1].to <= widest_noted_gap {
-      message =
-        "the gap from {rows[at - 1].bottom} to {rows[at].top} above it counts as missing core"
-      notes.push(Note { line: rows[at].line, message })
-    }
+// Returns the holes, and the notes on their small gaps.
+fn read_holes(cleaned: [CleanedHole]) -> (List<Hole>, List<Note>) {
+  claim if succeeds {
+    are_holes_of(result.0, cleaned, result.1) and are_on_gaps(result.1)
   }
 
-  notes
+  var holes = List<Hole>(), gaps = List<Note>()
+  for at, hole in cleaned {
+    invariant are_holes_of(holes, cleaned[..at], gaps) and are_on_gaps(gaps)
+
+    (samples, own_gaps) = read_rows(hole.rows)
+    holes.push(Hole { name: hole.name, samples })
+    gaps.append(own_gaps)
+  }
+
+  (holes, gaps)
 }
 
-fn read_samples(rows: [Row]) -> Samples {
-  claim if succeeds { are_read_from(result, rows) }
+// Returns one hole's samples, and the notes on its small gaps.
+fn read_rows(rows: [Row]) -> (Samples, List<Note>) {
+  claim if succeeds {
+    are_read_from(result.0, rows)
+      and are_small_gaps_noted(result.0, rows, result.1)
+      and are_on_gaps(result.1)
+  }
 
-  Samples.of(rows.map(read_sample)) else panic("cleaning sorts the samples and refuses overlaps")
+  var samples = List<Sample>(), gaps = List<Note>()
+  for at, row in rows {
+    invariant are_read_from(samples, rows[..at])
+      and are_small_gaps_noted(samples, rows[..at], gaps)
+      and are_on_gaps(gaps)
+
+    sample = read_sample(row)
+    if samples.last() is some(above) and is_small_gap(above, sample) {
+      gaps.push(gap_note(above: rows[at - 1], below: row))
+    }
+
+    samples.push(sample)
+  }
+
+  in_order = Samples.of(samples) else panic("cleaning sorts the samples and refuses overlaps")
+  (in_order, gaps)
+}
+
+// A small gap is likely to be a typing slip, and no stretch can cross it.
+fn is_small_gap(above: Sample, below: Sample) -> Bool {
+  0 < below.from - above.to <= widest_noted_gap
+}
+
+fn gap_note(above: Row, below: Row) -> Note {
+  message = "the gap from {above.bottom} to {below.top} above it counts as missing core"
+  Note { line: below.line, message }
 }
 
 fn read_sample(row: Row) -> Sample {
