@@ -21,12 +21,25 @@ pub fn SampleTable.read(text: Str, layout: Layout) -> SampleTable {
     }
   }
 
+  // The notes are in order of line. Those on one line are the cleaning's, in the order that it gave
+  // them, and then the gap's.
+  claim if succeeds {
+    result.notes.sorted(is_on_earlier_line)
+      and any OldModule.clean(_, _) returned answer {
+        any read_holes(_) returned (_, gaps) {
+          keeps_ties(result.notes, answer.notes + gaps, is_on_earlier_line)
+        }
+      }
+  }
+
   cleaned = OldModule.clean(text, layout)
   (holes, gaps) = read_holes(cleaned.holes)
   var notes = cleaned.notes + gaps
   notes.sort_by_int(note => note.line)
   SampleTable { holes, notes }
 }
+
+spec fn is_on_earlier_line(note: Note, other: Note) -> Bool { note.line < other.line }
 
 // Whether they're just the cleaned holes, and the notes have all of their small gaps.
 spec fn are_holes_of(holes: [Hole], cleaned: [CleanedHole], notes: [Note]) -> Bool {

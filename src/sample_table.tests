@@ -59,6 +59,19 @@ test "a gap is noted just if it's 0.1 or less, at any depth and in either order"
     == if is_noted { [note] } else { [] }
 }
 
+test "the notes are in order of line, and a gap's is the last on its line" {
+  text = "from,to,grade,remark\n1.1,2,<1,\"two\nlines\"\n,,5,\n0,1,2,\n2.05,3,2,\n3,4,NS,\n"
+  notes = SampleTable.read(text, Layout { is_one_hole: true }).notes
+  expect notes.map(note => "{note.line}: {note.message}") == [
+    "2: a quoted cell joins lines 2 to 3 into one row",
+    "2: grade '<1' is beyond the assay's range, and counts as 0",
+    "2: the gap from 1 to 1.1 above it counts as missing core",
+    "4: no depths, so it's left out as a control sample",
+    "6: the gap from 2 to 2.05 above it counts as missing core",
+    "7: grade 'NS' isn't an assay, so the row is left out",
+  ]
+}
+
 // Few pieces, so that generated rows often repeat, overlap and touch.
 table Cell   | text: Str {
   zero       | "0"
