@@ -21,6 +21,6 @@ def _row(sample):
 
 
 def grow(samples, limits):
-    old_samples = [cleaning.Sample(None, top, bottom, grade) for top, bottom, grade in samples]
+    old_samples = [growing.Sample(top, bottom, grade) for top, bottom, grade in samples]
     old_limits = growing.Limits(**limits._asdict())
     return [Stretch(start, end) for start, end in growing.grow(old_samples, old_limits)]

@@ -9,14 +9,13 @@ from pathlib import Path
 sys.dont_write_bytecode = True
 sys.path.insert(0, str(Path(__file__).resolve().parent.parent / "legacy"))
 
-from drillhole.cleaning import Sample
-from drillhole.growing import Limits, grow
+from drillhole.growing import Limits, Sample, grow
 
 
 def grown(grades, **limits):
     """Grows at a cutoff of 1, in samples of length 1. An x among the grades is missing core."""
     samples = [
-        Sample(at, Decimal(at), Decimal(at + 1), Decimal(grade))
+        Sample(Decimal(at), Decimal(at + 1), Decimal(grade))
         for at, grade in enumerate(grades.split())
         if grade != "x"
     ]

@@ -4,6 +4,12 @@ from decimal import MAX_PREC, Decimal, localcontext
 from typing import NamedTuple
 
 
+class Sample(NamedTuple):
+    top: Decimal
+    bottom: Decimal
+    grade: Decimal
+
+
 class Limits(NamedTuple):
     """Waste is core below the cutoff. A limit of None allows any amount."""
 
@@ -17,7 +23,7 @@ class Limits(NamedTuple):
 def grow(samples, limits):
     """Returns stretches in depth order, each as the (start, end) of a slice of the samples.
 
-    The samples are one hole's, in depth order, and each has a top, a bottom and a grade.
+    The samples are one hole's, in depth order.
     """
     is_taken = [False] * len(samples)
     ore = [at for at, sample in enumerate(samples) if sample.grade >= limits.cutoff]
