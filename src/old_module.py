@@ -1,9 +1,23 @@
 """The Python side of old_module.stet. It only converts values, and decides nothing."""
 
+import gc
+from contextlib import contextmanager
+
 from drillhole import cleaning, growing
 from stet import BadTable, CleanedHole, CleanedTable, Note, Row, Stretch
 
 
+@contextmanager
+def _collector_paused():
+    """Cleaning makes no cycles, and searching a large table's rows for them takes a long time."""
+    gc.disable()
+    try:
+        yield
+    finally:
+        gc.enable()
+
+
+@_collector_paused()
 def clean(table, layout):
     try:
         holes, notes = cleaning.clean(table, **layout._asdict())

@@ -13,8 +13,8 @@ from drillhole.cleaning import Sample, TableError, clean
 HEADER = "from,to,grade\n"
 
 
-def sample(line, top, bottom, grade, written=None):
-    return Sample(line, Decimal(top), Decimal(bottom), Decimal(grade), written or str(grade))
+def sample(line, top, bottom, grade):
+    return Sample(line, Decimal(top), Decimal(bottom), Decimal(grade))
 
 
 class CleaningTest(unittest.TestCase):

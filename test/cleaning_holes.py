@@ -15,7 +15,7 @@ class Holes(CleaningTest):
         holes, notes = clean(text, "AU")
         self.assertEqual(list(holes), ["B", "A"])
         self.assertEqual(holes["B"], [sample(5, 9, 10, 1), sample(2, 10, 11, 2)])
-        self.assertEqual(holes["A"], [sample(4, 0, 1, "0.05", "5e-2")])
+        self.assertEqual(holes["A"], [sample(4, 0, 1, "0.05")])
         self.assertEqual(notes, [])
 
     def test_a_hole_with_no_assays_is_kept_but_a_control_sample_names_no_hole(self):

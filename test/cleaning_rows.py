@@ -55,7 +55,7 @@ class Grades(CleaningTest):
             self.assert_cleans(f"0,1,{text}\n", [sample(2, 0, 1, text)], [])
 
     def test_a_reading_out_of_range_counts_as_the_least_it_could_be(self):
-        samples = [sample(2, 0, 1, 0, "<5"), sample(3, 1, 2, 10, "> 10")]
+        samples = [sample(2, 0, 1, 0), sample(3, 1, 2, 10)]
         self.assert_cleans("0,1,<5\n1,2,> 10\n", samples, [2, 3])
 
     def test_a_row_with_no_assay_leaves_a_gap(self):

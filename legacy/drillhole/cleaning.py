@@ -5,7 +5,9 @@ import io
 import re
 import unicodedata
 from decimal import Decimal
+from functools import cache
 from itertools import combinations, groupby, pairwise
+from operator import attrgetter
 from typing import NamedTuple
 
 HOLE_HEADINGS = ("hole", "hole_id", "hole_name", "drillhole", "dhid", "bhid")
@@ -21,11 +23,12 @@ csv.field_size_limit(2**31 - 1)
 
 
 class Sample(NamedTuple):
+    """A piece of core that's kept, with the line and the grade of the assay that stands."""
+
     line: int
     top: Decimal
     bottom: Decimal
-    grade: Decimal | None  # Only none while the table is being cleaned.
-    written: str = ""  # The grade's cell.
+    grade: Decimal
 
 
 class Note(NamedTuple):
@@ -44,55 +47,52 @@ class TableError(Exception):
         self.message = message
 
 
+class _Columns(NamedTuple):
+    """The position of each column that's read, and how many the table has in all."""
+
+    hole: int | None
+    top: int
+    bottom: int
+    grade: int
+    count: int
+
+
+class _Assay(NamedTuple):
+    grade: Decimal  # The least that it could be.
+    sign: str  # "<" or ">" for a reading that's out of range, and otherwise "".
+    written: str
+
+
+class _Row(NamedTuple):
+    """A row that has depths, before it's compared with the others in its hole."""
+
+    line: int
+    hole: str
+    top: Decimal
+    bottom: Decimal
+    assay: _Assay | None
+
+
 def clean(text, grade_heading="grade", hole_heading=None, is_one_hole=False):
     """Returns each hole's samples by the hole's name, and notes on the rows in the table's order.
 
     With no hole_heading, the usual ones are looked for. If the table has no hole column, its one
     hole is named "", and it may have other columns only if is_one_hole.
     """
-    holes, notes, first_names = {}, [], {}
-    rows = _rows(text, notes)
-    header_line, header = next(rows, (1, None))
+    notes = []
+    records = _records(text, notes)
+    header_line, header = next(records, (1, None))
     if header is None:
         raise TableError(header_line, "the table is empty")
 
-    hole_column, *columns = _columns(header_line, header, grade_heading, hole_heading)
-
-    # Any other column might name the holes, under a heading that isn't known here.
-    if hole_column is None and len(header) > len(columns) and not is_one_hole:
-        raise TableError(
-            header_line,
-            "no column is named hole. Use --hole COLUMN to say which has the holes' names, "
-            "or --one-hole if the table is one hole",
-        )
-
-    for line, cells in rows:
-        if len(cells) != len(header):
-            raise TableError(line, f"expected {len(header)} cells, but found {len(cells)}")
-
-        top, bottom, grade = (cells[column] for column in columns)
-        if not top and not bottom:
-            notes.append(Note(line, "no depths, so it's left out as a control sample"))
-            continue
-
-        name = "" if hole_column is None else cells[hole_column]
-        if hole_column is not None and not name:
-            raise TableError(line, "the hole has no name")
-
-        depths = _depth(line, top), _depth(line, bottom)
-        sample = Sample(line, *depths, _grade(line, grade, notes), grade)
-        if sample.top >= sample.bottom:
-            raise TableError(line, f"from ({top}) has to be less than to ({bottom})")
-        if name not in holes:
-            _check_new_name(line, name, first_names)
-        holes.setdefault(name, []).append(sample)
-
-    cleaned = {name: _in_depth_order(samples, notes) for name, samples in holes.items()}
+    columns = _columns(header_line, header, grade_heading, hole_heading, is_one_hole)
+    holes = _by_hole(_rows(records, columns, notes))
+    cleaned = {name: _in_depth_order(rows, notes) for name, rows in holes.items()}
     return cleaned, sorted(notes, key=lambda note: note.line)
 
 
-def _rows(text, notes):
-    """Yields each row that isn't blank, with the line that it starts on."""
+def _records(text, notes):
+    """Yields the cells of each row that isn't blank, with the line that it starts on."""
     # Each batch of rows that was appended may have brought a byte-order mark with it.
     source = (line.lstrip("\ufeff") for line in io.StringIO(text, newline=""))
     reader = csv.reader(source, skipinitialspace=True, strict=True)
@@ -112,19 +112,6 @@ def _rows(text, notes):
         raise TableError(line, f"this isn't valid CSV: {error}") from error
 
 
-def _check_new_name(line, name, first_names):
-    """Refuses a name that a reader would take for an earlier hole's, and adds it to first_names."""
-    visible = "".join(char for char in name if unicodedata.category(char) != "Cf")
-
-    # An invisible character may have kept a space from being stripped. Folding alone would keep a
-    # dotless i apart from its capital.
-    key = visible.strip().upper().casefold()
-    other_line, other = first_names.setdefault(key, (line, name))
-    if other != name:
-        names = f"hole {name!r} differs from {other!r} on line {other_line}"
-        raise TableError(line, f"{names} only in case or by invisible characters")
-
-
 def _heading_key(heading):
     """Makes "Hole ID" the same as "hole_id", and "From (m)" the same as "from_m"."""
     return re.sub(r"[\s_()-]", "", heading).lower()
@@ -135,8 +122,7 @@ def _grade_heading_key(heading):
     return re.sub(r"[\s_()]|(?<=[^\W_])-(?=[^\W_])", "", heading).lower()
 
 
-def _columns(line, header, grade_heading, hole_heading):
-    """Returns the positions of the hole, from, to and grade. The hole's may be None."""
+def _columns(line, header, grade_heading, hole_heading, is_one_hole):
     if hole_heading is None:
         hole_column = _column(line, header, HOLE_HEADINGS, is_required=False)
     else:
@@ -152,7 +138,16 @@ def _columns(line, header, grade_heading, hole_heading):
         if (at := columns[first]) == columns[second]:
             message = f"column {at + 1} ({header[at]!r}) can't be both {first} and {second}"
             raise TableError(line, message)
-    return list(columns.values())
+
+    # Any other column might name the holes, under a heading that isn't known here.
+    has_others = any(at not in columns.values() for at in range(len(header)))
+    if hole_column is None and has_others and not is_one_hole:
+        raise TableError(
+            line,
+            "no column is named hole. Use --hole COLUMN to say which has the holes' names, "
+            "or --one-hole if the table is one hole",
+        )
+    return _Columns(*columns.values(), count=len(header))
 
 
 def _named_column(line, header, name, key):
@@ -172,6 +167,30 @@ def _column(line, header, names, key=_heading_key, is_required=True):
     return found[0] if found else None
 
 
+def _rows(records, columns, notes):
+    """Yields the rows that have depths, one by one, so that the earliest mistake is found first."""
+    for line, cells in records:
+        if len(cells) != columns.count:
+            raise TableError(line, f"expected {columns.count} cells, but found {len(cells)}")
+
+        if cells[columns.top] or cells[columns.bottom]:
+            yield _row(line, cells, columns, notes)
+        else:
+            notes.append(Note(line, "no depths, so it's left out as a control sample"))
+
+
+def _row(line, cells, columns, notes):
+    hole = "" if columns.hole is None else cells[columns.hole]
+    if columns.hole is not None and not hole:
+        raise TableError(line, "the hole has no name")
+
+    top, bottom, grade = cells[columns.top], cells[columns.bottom], cells[columns.grade]
+    row = _Row(line, hole, _depth(line, top), _depth(line, bottom), _assay(line, grade, notes))
+    if row.top >= row.bottom:
+        raise TableError(line, f"from ({top}) has to be less than to ({bottom})")
+    return row
+
+
 def _number(cell):
     return Decimal(cell) if NUMBER.fullmatch(cell) else None
 
@@ -183,11 +202,11 @@ def _depth(line, cell):
     return depth
 
 
-def _grade(line, cell, notes):
-    """Returns the grade that the cell vouches for, or None if the sample wasn't assayed."""
+def _assay(line, cell, notes):
+    """Returns what a grade's cell vouches for, or None if the sample wasn't assayed."""
     reading = _number(cell)
     if reading is not None and reading >= 0:
-        return reading
+        return _Assay(reading, "", cell)
 
     # Databases write negative numbers, such as -99, as codes.
     if reading is not None or cell.lower() in NO_ASSAY_CODES:
@@ -198,41 +217,65 @@ def _grade(line, cell, notes):
     if sign not in "<>" or limit is None or limit < 0:
         raise TableError(line, f"{cell!r} isn't a grade")
 
-    return Decimal(0) if sign == "<" else limit
+    return _Assay(Decimal(0) if sign == "<" else limit, sign, cell)
 
 
-def _depths(sample):
-    return sample.top, sample.bottom
+def _by_hole(rows):
+    """Returns each hole's rows by its name. No two names may be the same to a reader."""
+    holes = {}
+    for row in rows:
+        alike = holes.setdefault(_name_key(row.hole), [])
+        alike.append(row)
+        first = alike[0]
+        if row.hole != first.hole:
+            names = f"hole {row.hole!r} differs from {first.hole!r} on line {first.line}"
+            raise TableError(row.line, f"{names} only in case or by invisible characters")
+    return {alike[0].hole: alike for alike in holes.values()}
 
 
-def _in_depth_order(samples, notes):
-    """Returns the assay that stands for each piece of core, from the top of the hole down."""
-    ordered = sorted(samples, key=_depths)
+@cache  # Every row of a hole asks for it.
+def _name_key(name):
+    """Makes names the same if they differ only in case or by invisible characters."""
+    visible = "".join(char for char in name if unicodedata.category(char) != "Cf")
+
+    # An invisible character may have kept a space from being stripped. Folding alone would keep a
+    # dotless i apart from its capital.
+    return visible.strip().upper().casefold()
+
+
+_depths = attrgetter("top", "bottom")
+
+
+def _in_depth_order(rows, notes):
+    """Returns a sample for each piece of core that has an assay, from the top of the hole down."""
+    ordered = sorted(rows, key=_depths)
     for above, below in pairwise(ordered):
         if below.top < above.bottom and _depths(below) != _depths(above):
             raise TableError(below.line, f"this sample overlaps the one on line {above.line}")
 
-    kept = []
-    for _, repeats in groupby(ordered, key=_depths):
-        if assays := [sample for sample in repeats if sample.grade is not None]:
-            kept.append(_choose_assay(assays, notes))
-    return kept
+    samples = []
+    for _, repeats in groupby((row for row in ordered if row.assay), key=_depths):
+        row = _choose_row(list(repeats), notes)
+        samples.append(Sample(row.line, row.top, row.bottom, row.assay.grade))
+    return samples
 
 
-def _choose_assay(assays, notes):
-    """Returns the one that stands of a core's assays, which are in the table's order."""
+def _choose_row(rows, notes):
+    """Returns the one whose assay stands, of one core's assayed rows in the table's order."""
     # A > reading only says that the core was too rich to measure, so any other assay outranks it.
-    for chosen in assays:
-        if not chosen.written.startswith(">"):
+    for chosen in rows:
+        if chosen.assay.sign != ">":
             break
     else:
-        chosen = max(assays, key=lambda assay: assay.grade)  # Of equal ones, this is the first.
+        chosen = max(rows, key=lambda row: row.assay.grade)  # Of equal ones, this is the first.
 
-    for assay in assays:
-        if assay is not chosen:
-            which = f"grade {chosen.written!r} stands, not {assay.written!r}"
-            notes.append(Note(assay.line, f"repeats line {chosen.line}, so it's left out: {which}"))
-        elif assay.written[0] in "<>":
-            reason = f"grade {assay.written!r} is beyond the assay's range"
-            notes.append(Note(assay.line, f"{reason}, and counts as {assay.grade:f}"))
+    assay = chosen.assay
+    if assay.sign:
+        reason = f"grade {assay.written!r} is beyond the assay's range"
+        notes.append(Note(chosen.line, f"{reason}, and counts as {assay.grade:f}"))
+
+    for row in rows:
+        if row is not chosen:
+            which = f"grade {assay.written!r} stands, not {row.assay.written!r}"
+            notes.append(Note(row.line, f"repeats line {chosen.line}, so it's left out: {which}"))
     return chosen
