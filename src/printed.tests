@@ -48,8 +48,9 @@ pub fn expect_report(
   for section in text.split_text("\n\n") { expect_grades_lined_up(section.lines()) }
 }
 
-// Splits a table's row into what's before its grade, the grade, and the rest.
-fn cut_at_grade(line: Str) -> (Str, Str, Str)? {
+// Splits a table's row into what's before its grade, the grade, and the rest. It's none for any
+// other line.
+pub fn cut_at_grade(line: Str) -> (Str, Str, Str)? {
   if line.starts_with("Hole ") or line.contains(":") or not line.bytes.any(b => b.is_digit()) {
     return none
   }

@@ -154,19 +154,12 @@ test "the whole report is exact for numbers of any size" (seed: u64, grade_place
   printed.expect_report(text, "A", samples, limits, including, grade_places)
 }
 
-// Returns the grades in a section of a report, and all of its other words.
-fn grades_and_rest(section: Str) -> (List<Text>, List<Text>) {
-  var grades = List<Text>(), rest = List<Text>()
-  for at, line in section.lines() {
-    var words: List<Text> = line.words().map(word => "{word}")
-    if at > 0 and section.contains("Grade") {
-      grades.push(words.remove(words.size - if words[0] == "including" { 1 } else { 3 }))
-    }
-
-    rest.append(words)
-  }
-
-  (grades, rest)
+// Returns the words of each of a report's lines, without any grade.
+fn words_but_grades(text: Str) -> List<Text> {
+  text.lines().map(line => {
+    (before, _, after) = printed.cut_at_grade(line) else (line, "", "")
+    "{before}{after}".words().list().join(" ")
+  })
 }
 
 fn places_of(word: Str) -> Int { (word.cut('.').1 else "").size }
@@ -178,13 +171,10 @@ test "only the grades change, and each has no more places than were asked for or
 ) {
   limits = Limits { ..small.limits(cap: each(none, 2)), cutoff: each(0, 0.2, 0.225) }
   comparison = Comparison(hole_of(pieces), limits, including: 0.375)
-  usual = of_hole("A", comparison).split_text("\n\n").map(grades_and_rest)
-  asked = of_hole("A", comparison, grade_places).split_text("\n\n").map(grades_and_rest)
-  expect asked.map(section => section.1) == usual.map(section => section.1)
+  asked = of_hole("A", comparison, grade_places)
+  expect words_but_grades(asked) == words_but_grades(of_hole("A", comparison))
 
-  for (grades, _) in asked {
-    for cell in grades {
-      expect places_of(cell) == max(grade_places, places_of(cell.without_trailing_zeros()))
-    }
+  for (_, cell, _) in asked.lines().filter_map(printed.cut_at_grade) {
+    expect places_of(cell) == max(grade_places, places_of(cell.without_trailing_zeros()))
   }
 }
