@@ -1,12 +1,11 @@
 #!/usr/bin/env python3
 """Runs --grade-places on a hole of 100,000 samples, and recomputes its grades exactly."""
 
-import os
 import random
-import subprocess
 from fractions import Fraction
 from itertools import accumulate
-from pathlib import Path
+
+from built_program import report_on
 
 CUTOFF, PART_GRADE = "0.85", "2.125"
 OPTIONS = ["--cutoff", CUTOFF, "--including", PART_GRADE, "--min-length", "5", "--max-waste", "3"]
@@ -15,16 +14,9 @@ OPTIONS = ["--cutoff", CUTOFF, "--including", PART_GRADE, "--min-length", "5", "
 generator = random.Random(1)
 grades = [int(1000 * generator.lognormvariate(-0.5, 1)) for _ in range(100_000)]
 metal_above = [0, *accumulate(grades)]
-rows = (f"{at},{at + 1},{grade // 1000}.{grade % 1000:03}\n" for at, grade in enumerate(grades))
-Path("table.csv").write_text("from,to,grade\n" + "".join(rows))
-
-
-def run(*options):
-    """Returns the totals, and the cells of each table."""
-    command = [os.environ["PROGRAM"], "table.csv", *OPTIONS, *options]
-    done = subprocess.run(command, capture_output=True, text=True, check=True, timeout=120)
-    totals, *tables = done.stdout.split("\n\n")
-    return totals, [[line.split() for line in table.splitlines()[1:]] for table in tables]
+rows = [
+    (str(at), str(at + 1), f"{grade // 1000}.{grade % 1000:03}") for at, grade in enumerate(grades)
+]
 
 
 def rounded_down(top, bottom, cutoff, places):
@@ -47,9 +39,9 @@ def check_table(table, usual_table, places):
         assert len(cells[at].partition(".")[2]) == own_places
 
 
-usual_totals, usual_tables = run()
+usual_totals, usual_tables = report_on(rows, *OPTIONS)
 for places in [0, 9]:
-    totals, tables = run("--grade-places", str(places))
+    totals, tables = report_on(rows, *OPTIONS, "--grade-places", str(places))
     assert totals == usual_totals and len(tables) == 2
     for table, usual_table in zip(tables, usual_tables):
         check_table(table, usual_table, places)

@@ -1,35 +1,43 @@
 #!/usr/bin/env python3
 """Runs the built program on large tables, and recomputes what it prints with exact fractions."""
 
-import os
 import random
-import subprocess
 from fractions import Fraction
-from itertools import pairwise, takewhile
+from itertools import pairwise
+
+from built_program import report_on, run_command, split_report
 
 SAMPLE_COUNT = 100_000  # A kilometer of core, scanned every centimeter.
-LIMITS = "--cutoff 0.8 --min-length 5 --max-waste 3 --max-waste-run 2".split()
+CUTOFF, MIN_LENGTH, MAX_WASTE, MAX_WASTE_RUN = "0.8", 5, 3, 2
+LIMITS = [
+    f"--cutoff={CUTOFF}",
+    f"--min-length={MIN_LENGTH}",
+    f"--max-waste={MAX_WASTE}",
+    f"--max-waste-run={MAX_WASTE_RUN}",
+]
 PART_GRADE = 2
 
 
-def run_command(header, rows, options):
-    with open("table.csv", "w") as table:
-        table.write(header + "\n")
-        table.writelines(",".join(row) + "\n" for row in rows)
-
-    command = [os.environ["PROGRAM"], "table.csv", *options]
-    return subprocess.run(command, capture_output=True, text=True, check=True, timeout=120)
+def numbers(cells):
+    return [Fraction(cell) for cell in cells]
 
 
-def read_report(lines):
+def scores(totals):
+    """Returns the new method's score and the old one's."""
+    return numbers(line.split()[-1] for line in totals[:2])
+
+
+def read_report(totals, tables):
     """Returns both methods' scores and the rows of the new method's table."""
-    new_score, old_score = (Fraction(line.split()[-1]) for line in lines[:2])
-    stretches = [[Fraction(cell) for cell in line.split()] for line in takewhile(bool, lines[4:])]
-    return new_score, old_score, stretches
+    return *scores(totals), [numbers(cells) for cells in (tables[0] if tables else [])]
 
 
 def run(rows, *options):
-    return read_report(run_command("from,to,grade", rows, options).stdout.splitlines())
+    return read_report(*report_on(rows, *options))
+
+
+def gains_in(differences):
+    return numbers(cells[3] for cells in differences if cells[1] == "to")
 
 
 def depth(centimeters):
@@ -60,7 +68,7 @@ def by_top(rows):
 
 def check_stretches(stretches, samples, are_parts=False):
     """Checks stretches that were selected under LIMITS, or their parts at PART_GRADE."""
-    cutoff, min_length = (PART_GRADE, 0) if are_parts else (Fraction("0.8"), 5)
+    cutoff, min_length = (PART_GRADE, 0) if are_parts else (Fraction(CUTOFF), MIN_LENGTH)
 
     reached = 0
     for top, bottom, length, grade, *waste_and_score in stretches:
@@ -72,29 +80,29 @@ def check_stretches(stretches, samples, are_parts=False):
             metal += sample_length * sample_grade
             true_waste += sample_length if sample_grade < cutoff else 0
             waste_run = waste_run + sample_length if sample_grade < cutoff else 0
-            assert waste_run <= 2
+            assert waste_run <= MAX_WASTE_RUN
             reached = sample_bottom
 
         assert reached == bottom, "a sample is split"
-        assert length == bottom - top >= min_length and true_waste <= 3
+        assert length == bottom - top >= min_length and true_waste <= MAX_WASTE
         assert cutoff <= grade <= metal / length < grade + Fraction(1, 1000)
         assert waste_and_score == ([] if are_parts else [true_waste, metal - cutoff * length])
 
 
 def check_veined_hole():
     rows = veined_rows(random.Random(1), SAMPLE_COUNT)
-    lines = run_command("from,to,grade", rows, LIMITS).stdout.splitlines()
-    new_score, old_score, stretches = read_report(lines)
+    totals, tables = report_on(rows, *LIMITS)
+    new_score, old_score, stretches = read_report(totals, tables)
     check_stretches(stretches, by_top(rows))
     assert len(stretches) > 1000
     assert new_score == sum(stretch[-1] for stretch in stretches) > old_score
 
     # The differences account for all of the gain, and their rows are checked like the others.
-    differences = [line.split() for line in lines[len(stretches) + 6 :]]
-    gains = [Fraction(cells[3]) for cells in differences if cells[1] == "to"]
+    _, differences = tables
+    gains = gains_in(differences)
     assert len(gains) > 1000 and min(gains) >= 0 and sum(gains) == new_score - old_score
     new, old = (
-        [[Fraction(cell) for cell in cells[-6:]] for cells in differences if cells[-7] == method]
+        [numbers(cells[-6:]) for cells in differences if cells[-7] == method]
         for method in ["new", "old"]
     )
     check_stretches(old, by_top(rows))
@@ -105,22 +113,21 @@ def check_veined_hole():
 def check_capped_hole():
     rows = veined_rows(random.Random(3), SAMPLE_COUNT)
     samples = by_top(rows)
-    uncapped = run_command("from,to,grade", rows, LIMITS).stdout.splitlines()
+    uncapped, _ = report_on(rows, *LIMITS)
 
     for cap in [10, 100]:
         options = [*LIMITS, "--max-stretches", str(cap), "--including", str(PART_GRADE)]
-        report = run_command("from,to,grade", rows, options).stdout
-        totals, table, differences = (section.splitlines() for section in report.split("\n\n"))
-        new_score, old_score = (Fraction(line.split()[-1]) for line in totals[:2])
+        totals, (table, differences) = report_on(rows, *options)
+        new_score, old_score = scores(totals)
         assert [int(line.split()[2]) for line in totals[:2]] == [cap, cap]
         assert totals[2] == uncapped[0].replace("New method", "Without --max-stretches")
 
         stretches, parts = [], []
-        for cells in map(str.split, table[1:]):
+        for cells in table:
             if cells[0] == "including":
-                parts[-1].append([Fraction(cell) for cell in cells[1:]])
+                parts[-1].append(numbers(cells[1:]))
             else:
-                stretches.append([Fraction(cell) for cell in cells])
+                stretches.append(numbers(cells))
                 parts.append([])
 
         check_stretches(stretches, samples)
@@ -130,7 +137,7 @@ def check_capped_hole():
             check_stretches(own, samples, are_parts=True)
             assert 0 < len(own) <= cap and top <= own[0][0] and own[-1][1] <= bottom
 
-        gains = [Fraction(cells[3]) for cells in map(str.split, differences) if cells[1] == "to"]
+        gains = gains_in(differences)
         assert min(gains) < 0 and sum(gains) == new_score - old_score
 
 
@@ -162,12 +169,12 @@ def check_many_holes():
 
     expected = [f"best-intervals: line {line}: {notes[line]}" for line in sorted(notes)]
     assert done.stderr.splitlines() == expected and done.stderr.count("the gap") > 100
-    reports = [report.splitlines() for report in done.stdout.split("Hole ")[1:]]
-    assert [lines[0] for lines in reports] == list(holes)
+    reports = [report.split("\n", 1) for report in done.stdout.split("Hole ")[1:]]
+    assert [name for name, _ in reports] == list(holes)
 
     count = 0
-    for name, *lines in reports:
-        new_score, old_score, stretches = read_report(lines)
+    for name, text in reports:
+        new_score, old_score, stretches = read_report(*split_report(text))
         check_stretches(stretches, by_top(holes[name]))
         assert new_score == sum(stretch[-1] for stretch in stretches) >= old_score
         count += len(stretches)
