@@ -1,4 +1,4 @@
-// Finds the parts of a hole where two selections differ.
+// Finds the places in a hole where two selections differ.
 part proofs/differences
 
 import ./rules { Limits, Stretch, is_selection, is_unbeaten, selection_score }

@@ -24,9 +24,13 @@ test "every disagreement is listed once, and none is a loss" (
   comparison = Comparison(hole_of(pieces), small.limits())
   (best, greedy, profile) = (comparison.best, comparison.greedy, comparison.profile)
   found = between(best, greedy)
-  expect found.flat_map(part => part.best) == best.filter(stretch => not greedy.has(stretch))
-  expect found.flat_map(part => part.greedy) == greedy.filter(stretch => not best.has(stretch))
-  expect found.all(part => profile.total_score(part.best) >= profile.total_score(part.greedy))
+  expect found.flat_map(difference => difference.best)
+    == best.filter(stretch => not greedy.has(stretch))
+  expect found.flat_map(difference => difference.greedy)
+    == greedy.filter(stretch => not best.has(stretch))
+  for difference in found {
+    expect profile.total_score(difference.best) >= profile.total_score(difference.greedy)
+  }
 }
 
 test "under a cap, the gains add up to the new total minus the old" (

@@ -59,8 +59,8 @@ pub spec fn cut_short(grade: Int, count: Int, cutoff: Measure) -> Int {
 }
 
 // The length-weighted grade of core that has this score and length, rounded down to the places that
-// were asked for, or else to the usual ones. It isn't exact, so it's no Figure: a zero that was
-// added to it would be a false digit.
+// were asked for, or else to the usual ones. It returns text, since a Figure may be filled out with
+// zeros, which would be false digits after a rounded grade.
 pub fn grade_text(score: Metal, length: Int, cutoff: Measure, asked: GradePlaces? = none) -> Text {
   proved require score >= 0
   require length > 0

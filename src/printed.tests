@@ -158,12 +158,12 @@ fn difference_rows(
     in_best = best.filter(stretch => start <= stretch.start < end)
     in_greedy = greedy.filter(stretch => start <= stretch.start < end)
     if in_best != in_greedy {
-      var part = in_best.map(stretch => "new {row(samples, limits, stretch, grade_places)}")
-      part.append(in_greedy.map(stretch => "old {row(samples, limits, stretch, grade_places)}"))
+      var own = in_best.map(stretch => "new {row(samples, limits, stretch, grade_places)}")
+      own.append(in_greedy.map(stretch => "old {row(samples, limits, stretch, grade_places)}"))
       depths = "{exact(samples[start].from.units)} to {exact(samples[end - 1].to.units)}"
       gain = total(samples, limits, in_best) - total(samples, limits, in_greedy)
-      part[0] = "{depths} {exact(gain, 18)} {part[0]}"
-      rows.append(part)
+      own[0] = "{depths} {exact(gain, 18)} {own[0]}"
+      rows.append(own)
     }
 
     start = end

@@ -47,8 +47,8 @@ test "a table with a hole column and no rows has nothing to report" with scenari
 }
 
 test "an untidy export's holes are reported in the order that they first appear" with scenarios {
-  table = "BHID,Depth From,Depth To,Au (ppm),rock\r\nDD2,2,3,4,schist\r\n"
-    + "STD-1,,,8.5,\r\nDD1,0,1,LNR,\r\n\r\nDD2,0,1,3,granite\r\nDD2,1,2,-99,\r\nDD2,3,4,<0.01,schist\r\n"
+  table = "BHID,Depth From,Depth To,Au (ppm),rock\r\nDD2,2,3,4,schist\r\nSTD-1,,,8.5,\r\n"
+    + "DD1,0,1,LNR,\r\n\r\nDD2,0,1,3,granite\r\nDD2,1,2,-99,\r\nDD2,3,4,<0.01,schist\r\n"
   stdout = """
     Hole DD2
     New method: 1 stretch, score 2.00
