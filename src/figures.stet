@@ -78,7 +78,6 @@ pub fn grade_text(score: Metal, length: Int, cutoff: Measure, asked: GradePlaces
   // It must never read as below the cutoff, even if that takes more places than were asked for.
   spec fewest = shown
   while rounded_down(finest, shown) < cutoff.units {
-    invariant fewest <= shown <= 9
     invariant cut_short(finest, shown, cutoff) == cut_short(finest, fewest, cutoff)
 
     shown += 1

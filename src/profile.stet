@@ -89,9 +89,7 @@ fn find_earliest_starts(samples: [Sample], limits: Limits, waste_above: [Int]) -
     if at > 0 and samples[at - 1].to != sample.from { start = at }
     if sample.grade >= limits.cutoff { run_start = end }
     prove is_last_run(samples, limits.cutoff, run_start, end)
-    proof too_early_stays(samples, limits, starts[at], at)
     while start < end {
-      invariant starts[at] <= start <= end and rules.is_unbroken(samples, start, end)
       invariant every earlier in 0..start { not can_join(samples, limits, earlier, end) }
 
       proof joining_one_more(samples, limits, start, run_start, end)

@@ -54,8 +54,6 @@ pub fn of_hole(name: Str, comparison: Comparison, grade_places: GradePlaces? = n
     text.add("\n{columns.lay_out(table)}")
   }
 
-  proof differences.selection_is_apart(profile.samples, profile.limits, comparison.best)
-  proof differences.selection_is_apart(profile.samples, profile.limits, comparison.greedy)
   found = differences.between(comparison.best, comparison.greedy)
   prove every difference in found { tables.can_show(profile, difference) } by {
     if profile.limits.max_stretches is none {

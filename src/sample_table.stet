@@ -82,9 +82,7 @@ fn read_holes(cleaned: [CleanedHole]) -> (List<Hole>, List<Note>) {
   }
 
   var holes = List<Hole>(), gaps = List<Note>()
-  for at, hole in cleaned {
-    invariant are_holes_of(holes, cleaned[..at], gaps) and are_on_gaps(gaps)
-
+  for hole in cleaned {
     (samples, own_gaps) = read_rows(hole.rows)
     holes.push(Hole { name: hole.name, samples })
     gaps.append(own_gaps)

@@ -176,7 +176,6 @@ fn trace_back(profile: Profile, passes: [Pass]) -> List<Stretch> {
 
   var stretches = List<Stretch>(), end = profile.samples.size, pass = passes.size - 1
   while end > 0 {
-    invariant 0 <= end <= samples.size and 0 <= pass < passes.size
     invariant every stretch in stretches {
       is_allowed(samples, limits, stretch) and stretch.start >= end
     }

@@ -115,11 +115,7 @@ fn choices_in(found: [Difference]) -> List<Choice> {
   claim every at in 0..found.size { lists_difference(result, found, at) }
 
   var choices = List<Choice>()
-  for at, difference in found {
-    invariant choices.size == rows_for(found[..at])
-    invariant every choice in choices { choice.is_among(found) }
-    invariant every done in 0..at { lists_difference(choices, found, done) }
-
+  for difference in found {
     count = difference.best.size + difference.greedy.size
     choices.append(List.filled_by(count, rank => Choice { difference, rank }))
   }

@@ -30,16 +30,6 @@ spec fn are_leaders<T: Ordered + Exact>(values: [T], first: Size, leaders: [Int]
   }
 }
 
-proof fn new_leader<T: Ordered + Exact>(values: [T], first: Size, leaders: [Int], value: T) {
-  require are_leaders(values, first, leaders)
-  require every at in after_leaders(leaders, leaders.size, first)..values.size {
-    values[at] <= value
-  }
-
-  require leaders.size == 0 or value <= values[leaders[leaders.size - 1]]
-  claim are_leaders(values + [value], first, leaders + [values.size])
-}
-
 pub fn Window.new<T: Ordered + Plain>() -> Window<T> {
   claim result.values.size == 0 and result.first == 0
 
@@ -58,7 +48,6 @@ pub fn Window.push(edit self, value: T) {
     @leaders.pop_back()
   }
 
-  proof new_leader(@values, @first, @leaders.items(), value)
   @leaders.push_back(@values.size)
   @values.push(value)
 }

@@ -30,7 +30,7 @@ proof fn group_is_share(
   claim every at in next..next + listed.size { is_inside(stretches[at], span) }
 }
 
-pub proof fn selection_is_apart(samples: [Sample], limits: Limits, stretches: [Stretch]) {
+proof fn selection_is_apart(samples: [Sample], limits: Limits, stretches: [Stretch]) {
   require is_selection(samples, limits, stretches)
   claim are_apart(stretches)
   decreases stretches.size

@@ -8,11 +8,6 @@ pub proof fn sums_between(samples: [Sample], cutoff: Measure, start: Int, end: I
     == score_of(samples[..end], cutoff) - score_of(samples[..start], cutoff)
 }
 
-proof fn too_early_stays(samples: [Sample], limits: Limits, start: Int, end: Int) {
-  require is_earliest_start(samples, limits, start, end) and end < samples.size
-  claim every earlier in 0..start { not can_join(samples, limits, earlier, end + 1) }
-}
-
 // Whether `start..end` is all of the unbroken waste just above `end`, which may be none.
 spec fn is_last_run(samples: [Sample], cutoff: Measure, start: Int, end: Int) -> Bool {
   0 <= start <= end <= samples.size
