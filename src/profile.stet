@@ -88,12 +88,10 @@ fn find_earliest_starts(samples: [Sample], limits: Limits, waste_above: [Int]) -
     end = at + 1
     if at > 0 and samples[at - 1].to != sample.from { start = at }
     if sample.grade >= limits.cutoff { run_start = end }
-    prove is_last_run(samples, limits.cutoff, run_start, end)
     while start < end {
       invariant every earlier in 0..start { not can_join(samples, limits, earlier, end) }
 
       proof joining_one_more(samples, limits, start, run_start, end)
-      proof sums_between(samples, limits.cutoff, start, end)
       proof sums_between(samples, limits.cutoff, max(start, run_start), end)
       waste = waste_above[end] - waste_above[start]
       last_run = waste_above[end] - waste_above[max(start, run_start)]

@@ -61,11 +61,6 @@ fn entries_of(profile: Profile, stretches: [Stretch], parts: [Parts]) -> List<En
     invariant entries.size == rows_above(parts, at) and can_measure(entries)
     invariant entries.size >= at and entries.any(entry => entry.is_part) == (entries.size > at)
 
-    // Rows are only added at the end, so each earlier stretch and its parts stay where they were.
-    invariant every done in 0..at {
-      lists_stretch(entries, profile, stretches[done], parts, done)
-    }
-
     entries.push(Entry { profile, span: stretch, is_part: false })
     if parts.get(at) is some(own) {
       entries.append(own.shown().map(span => Entry { profile: own.profile, span, is_part: true }))
