@@ -125,7 +125,8 @@ fn selections_above(
   selections
 }
 
-// The old method as NOTES.md describes it, which judges the whole stretch again at each step.
+// The old method as README.md and NOTES.md describe it, which judges the whole stretch again at
+// each step.
 pub fn old_selection(samples: [Sample], limits: Limits) -> List<Stretch> {
   var is_used = List.filled(samples.size, false), stretches = List<Stretch>()
   for seed in List.filled_by(samples.size, at => at).sorted_by(at => -samples[at].grade.units) {
