@@ -136,11 +136,12 @@ Check two things in your table:
 These things are proved of every report that's printed, starting from the cleaned samples and the
 limits that the selection is given:
 - The new method's stretches never overlap, split a sample or bridge missing core. Each meets the
-  cutoff exactly and keeps the length and waste limits, and there are no more than you allowed.
+  cutoff when recomputed exactly and keeps the length and waste limits, and there are no more of
+  them than you allowed.
 - No selection that keeps those rules has a higher score, so the old method's never does. A
   stretch's parts are the best selection within it in the same way, at the `--including` grade.
-- Every figure in the tables and the totals is what the samples give. Each digit of a grade is the
-  true grade's, and it never reads as below its cutoff.
+- Depths, lengths, waste and scores are printed exactly. A grade is the true one rounded down, so
+  each of its digits is right, and it never reads as below its cutoff.
 - The differences have every stretch that only one method chose. Their gains add up to the new total
   minus the old, and none is negative without `--max-stretches`.
 - No hole, sample or note that the cleaning returns is lost, and each gap of 0.1 or less has a note.
